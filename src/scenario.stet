@@ -12,6 +12,27 @@ pub type Positive = Int where 1 <= it <= max_number
 pub data Flow { from: Ticks, until: Ticks, min_gap: Positive, max_gap: Positive }
   where min_gap <= max_gap
 
+pub type Step =
+  | receive  // Waits for a packet, and takes one tick to accept it as a request.
+  | compute(Positive)
+  | sleep(Positive)  // Waits without the CPU, as for a disk.
+  | reply            // Takes one tick to complete the request.
+
+// A task repeats its script until the run ends.
+pub type Script = List<Step> where not it.is_empty() and answers_each_request(it)
+
+// Whether receives and replies alternate, so that a task holds at most one request.
+pub fn answers_each_request(steps: [Step]) -> Bool {
+  var has_request = false
+  for step in steps {
+    if step is :compute(_) | :sleep(_) { continue }
+    if has_request != (step is :reply) { return false }
+    has_request = not has_request
+  }
+
+  not has_request
+}
+
 // A task, and the packets that are sent to it.
 pub data ReceiverPlan { name: Text, flows: List<Flow> = [] }
 

@@ -1,0 +1,58 @@
+// A task's place in its script, and the requests that it has completed.
+import ./scenario { Script, Step, Ticks }
+
+pub type Task {
+  script: Script,
+  position: Size = 0,
+  computed: Ticks = 0,                  // The ticks done so far of a compute step.
+  pub readonly request: Ticks? = none,  // When the request that it's working on arrived.
+  pub readonly completed: Int = 0,
+  total_delay: i128 = 0,
+  worst_delay: Ticks? = none,
+}
+
+pub fn Task.new(script: Script) -> Task { Task { script } }
+
+pub fn Task.step(self) -> Step { @script[@position] }
+
+// Moves on to the next step, or from the last step back to the first.
+pub fn Task.finish_step(edit self) {
+  @position = if @position + 1 < @script.size { @position + 1 } else { 0 }
+}
+
+pub fn Task.receive(edit self, arrived_at: Ticks) {
+  require @request is none
+
+  @request = arrived_at
+  @finish_step()
+}
+
+// Works on a compute step of this length for at most `limit` ticks, and returns how many it used.
+pub fn Task.compute(edit self, length: Ticks, limit: Ticks) -> Ticks {
+  ticks = min(length - @computed, limit)
+  @computed += ticks
+  if @computed == length {
+    @computed = 0
+    @finish_step()
+  }
+
+  ticks
+}
+
+pub fn Task.reply(edit self, finished_at: Ticks) {
+  arrived_at = @request.take() else panic("a script replies only after it receives")
+  delay: Ticks = finished_at - arrived_at
+  @completed += 1
+  @total_delay += delay
+  @worst_delay = max(@worst_delay else delay, delay)
+  @finish_step()
+}
+
+// A delay runs from a request's arrival to the end of its reply. The mean is rounded to the nearest
+// tick, with halves going up. Both are none until a request is completed.
+pub fn Task.mean_delay(self) -> Int? {
+  if @completed == 0 { return none }
+  Int((@total_delay + @completed / 2) / @completed)
+}
+
+pub fn Task.worst_delay(self) -> Int? { @worst_delay }
