@@ -34,6 +34,19 @@ pub fn answers_each_request(steps: [Step]) -> Bool {
 }
 
 // A task, and the packets that are sent to it.
-pub data ReceiverPlan { name: Text, flows: List<Flow> = [] }
+pub data ReceiverPlan {
+  name: Text,
+  priority: Int = 0,        // A higher one runs first.
+  capacity: Positive = 16,  // The packets that its queue holds.
+  cost: Positive = 10,      // The ticks that it takes to process one packet.
+  script: Script = [:receive, :reply],
+  flows: List<Flow> = [],
+}
 
-pub data Scenario { ticks: Positive, seed: Int = 0, receivers: List<ReceiverPlan> = [] }
+pub data Scenario {
+  ticks: Positive,        // The length of the run.
+  sort_cost: Ticks = 1,   // The ticks that the interrupt handler takes to sort one arrival.
+  slice: Positive = 100,  // The length of a turn among receivers of equal priority.
+  seed: Int = 0,
+  receivers: List<ReceiverPlan> = [],
+}

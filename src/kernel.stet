@@ -1,0 +1,94 @@
+// Decides what the CPU does next. It jumps from one event to the next, so the time that a run takes
+// depends on how much happens in it and not on its ticks.
+import ./machine { Machine }
+import ./run_queue { RunQueue }
+import ./scenario { Positive, Scenario, Ticks }
+import ./traffic { Traffic }
+
+// The end of a task's sleep.
+type Alarm { time: Ticks, receiver: Size }
+
+fn is_earlier(a: Alarm, b: Alarm) -> Bool { (a.time, a.receiver) < (b.time, b.receiver) }
+
+type Kernel {
+  end: Ticks,
+  sort_cost: Ticks,
+  machine: Machine,
+  traffic: Traffic,
+  run_queue: RunQueue,
+  alarms: Heap<Alarm> = Heap(),
+}
+
+// Runs a scenario, and returns the machine as it is at the end.
+pub fn run(scenario: Scenario) -> Machine {
+  var kernel = Kernel(scenario)
+  while kernel.advance() {}
+  take kernel.machine
+}
+
+fn Kernel.new(scenario: Scenario) -> Kernel {
+  var kernel = Kernel {
+    end: scenario.ticks,
+    sort_cost: scenario.sort_cost,
+    machine: Machine(scenario),
+    traffic: Traffic(scenario),
+    run_queue: RunQueue(scenario.receivers.map(plan => plan.priority), scenario.slice),
+  }
+
+  for id in 0..scenario.receivers.size {
+    kernel.set_alarm_if_asleep(id, since: 0)
+    kernel.schedule_if_runnable(id)
+  }
+
+  kernel
+}
+
+// Handles one event or one stretch of work, and returns false once the run is over. Sorting can put
+// the clock ahead of several events, which are then handled in the order that they were due.
+fn Kernel.advance(edit self) -> Bool {
+  next_alarm = @alarms.peek()?.time else @end
+  next_event = min(next_alarm, @traffic.next_time())
+  if next_event > @machine.now {
+    @use_cpu(limit: next_event - @machine.now)
+  } else if next_event == @end {
+    return false
+  } else if next_event == next_alarm {
+    @ring_alarm()
+  } else {
+    @interrupt()
+  }
+
+  true
+}
+
+fn Kernel.ring_alarm(edit self) {
+  alarm = @alarms.pop(is_earlier) else panic("an alarm is due")
+  @machine.wake(alarm.receiver)
+  @set_alarm_if_asleep(alarm.receiver, since: alarm.time)
+  @schedule_if_runnable(alarm.receiver)
+}
+
+fn Kernel.interrupt(edit self) {
+  arrival = @traffic.next() else panic("an arrival is due")
+  @machine.sort(arrival, ticks: min(@sort_cost, @end - @machine.now))
+  @schedule_if_runnable(arrival.receiver)
+}
+
+fn Kernel.use_cpu(edit self, limit: Positive) {
+  id = @run_queue.first() else return @machine.idle(limit)
+  work = @machine.receivers[id].next_work() else panic("a receiver in the run queue has work")
+  ticks = @machine.dispatch(id, work, min(limit, @run_queue.turn_left(id)))
+  @set_alarm_if_asleep(id, since: @machine.now)
+  @run_queue.spend(ticks, has_work: @machine.receivers[id].next_work() is not none)
+}
+
+fn Kernel.schedule_if_runnable(edit self, id: Size) {
+  if @machine.receivers[id].next_work() is not none { @run_queue.join(id) }
+}
+
+// A sleep that outlasts the run needs no alarm.
+fn Kernel.set_alarm_if_asleep(edit self, id: Size, since: Ticks) {
+  if @machine.receivers[id].task.step() is :sleep(length) and since + length < @end {
+    @alarms.push(Alarm { time: since + length, receiver: id }, is_earlier)
+  }
+}

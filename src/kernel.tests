@@ -1,0 +1,60 @@
+import ./scenario { Flow, ReceiverPlan, max_number }
+
+fn at(times: [Ticks]) -> List<Flow> {
+  times.map(time => Flow { from: time, until: time + 1, min_gap: 1, max_gap: 1 })
+}
+
+fn steady(gap: Positive) -> List<Flow> {
+  [Flow { from: 0, until: max_number, min_gap: gap, max_gap: gap }]
+}
+
+test "a request is sorted, processed, received, computed and answered" {
+  web = ReceiverPlan { name: "web", script: [:receive, :compute(5), :reply], flows: at([3]) }
+  machine = run(Scenario { ticks: 100, sort_cost: 2, receivers: [web] })
+  expect machine.receivers[0].task.worst_delay() == 2 + 10 + 1 + 5 + 1
+  expect machine.receivers[0].charged == 19 and machine.idle_ticks == 81
+}
+
+test "processing waits until the task asks for a packet" {
+  web = ReceiverPlan { name: "web", script: [:sleep(50), :receive, :reply], flows: at([0]) }
+  expect run(Scenario { ticks: 50, receivers: [web] }).receivers[0].inbox.processing_ticks == 0
+  expect run(Scenario { ticks: 53, receivers: [web] }).receivers[0].inbox.processing_ticks == 3
+}
+
+test "processing runs at the receiver's priority" {
+  web = ReceiverPlan { name: "web", flows: at([0]) }
+  batch = ReceiverPlan { name: "batch", priority: 1, script: [:compute(30), :sleep(99)] }
+  machine = run(Scenario { ticks: 100, receivers: [web, batch] })
+  expect machine.receivers[0].task.worst_delay() == 1 + 30 + 10 + 2
+}
+
+test "processing comes out of the receiver's own turns" {
+  web = ReceiverPlan { name: "web", flows: steady(1) }
+  batch = ReceiverPlan { name: "batch", script: [:compute(1)] }
+  machine = run(Scenario { ticks: 1000, sort_cost: 0, receivers: [web, batch] })
+  expect machine.receivers.map(receiver => receiver.charged) == [500, 500]
+}
+
+test "a flood loses its own packets, and nobody else's" {
+  web = ReceiverPlan { name: "web", flows: steady(2) }
+  editor = ReceiverPlan { name: "editor", priority: 1, capacity: 1, flows: steady(100) }
+  machine = run(Scenario { ticks: 1000, receivers: [web, editor] })
+  expect machine.receivers[0].inbox.dropped > 400
+  expect machine.receivers[1].inbox.dropped == 0 and machine.receivers[1].task.completed == 10
+}
+
+test "arrivals are counted even if the run ends while they're being sorted" {
+  web = ReceiverPlan { name: "web", capacity: 3, flows: steady(1) }
+  receiver = run(Scenario { ticks: 10, sort_cost: 4, receivers: [web] }).receivers[0]
+  expect (receiver.inbox.arrived, receiver.inbox.dropped, receiver.charged) == (10, 7, 10)
+}
+
+test "the largest numbers don't overflow, and quiet ticks take no time" {
+  big: Positive = max_number
+  web = ReceiverPlan { name: "web", capacity: big, cost: big, flows: at([5, big - 1]) }
+  batch = ReceiverPlan { name: "batch", script: [:compute(1), :sleep(big)] }
+  for sort_cost in [0, max_number] {
+    machine = run(Scenario { ticks: big, sort_cost, slice: big, receivers: [web, batch] })
+    expect machine.receivers[0].charged == big - 5 and machine.idle_ticks == 4
+  }
+}

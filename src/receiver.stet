@@ -1,0 +1,72 @@
+// A task together with its inbox, and the ticks that went into serving it.
+import ./inbox { Inbox }
+import ./scenario { Positive, ReceiverPlan, Ticks }
+import ./task { Task }
+
+// What a receiver does with its turn on the CPU.
+pub type Work = process | receive | compute(Positive) | reply
+
+pub type Receiver {
+  pub readonly name: Text,
+  pub readonly inbox: Inbox,
+  pub readonly task: Task,
+  pub readonly sorting_ticks: Int = 0,
+  pub readonly script_ticks: Int = 0,
+  pub readonly charged: Int = 0,
+}
+
+pub fn Receiver.new(plan: ReceiverPlan) -> Receiver {
+  Receiver { name: plan.name, inbox: Inbox(plan.capacity, plan.cost), task: Task(plan.script) }
+}
+
+// Returns the ticks that served this receiver, whoever was charged for them.
+pub spec fn Receiver.ticks_used(self) -> Int {
+  @sorting_ticks + @inbox.processing_ticks + @script_ticks
+}
+
+pub fn Receiver.charge(edit self, ticks: Ticks) { @charged += ticks }
+
+// Takes an arrival from the interrupt handler, which spent `ticks` sorting it.
+pub fn Receiver.admit(edit self, arrived_at: Ticks, ticks: Ticks) {
+  @inbox.admit(arrived_at)
+  @sorting_ticks += ticks
+}
+
+pub fn Receiver.wake(edit self) {
+  require @task.step() is :sleep(_)
+
+  @task.finish_step()
+}
+
+// Returns none if it has no use for the CPU. Processing waits until the task asks for a packet.
+pub fn Receiver.next_work(self) -> Work? {
+  match @task.step() {
+    :receive if @inbox.has_ready() => :receive
+    :receive => if @inbox.has_raw() { :process } else { none }
+    :compute(length) => :compute(length)
+    :sleep(_) => none
+    :reply => :reply
+  }
+}
+
+// Does what `next_work` returned for at most `limit` ticks, and returns how many it used.
+pub fn Receiver.perform(edit self, work: Work, now: Ticks, limit: Positive) -> Ticks {
+  claim @ticks_used() == old @ticks_used() + result and result <= limit
+
+  var ticks: Ticks = 1
+  match work {
+    :process => return @process(limit)
+    :receive => @task.receive(@inbox.deliver())
+    :compute(length) => ticks = @task.compute(length, limit)
+    :reply => @task.reply(finished_at: now + 1)
+  }
+
+  @script_ticks += ticks
+  ticks
+}
+
+fn Receiver.process(edit self, limit: Positive) -> Ticks {
+  ticks = min(@inbox.work_left(), limit)
+  @inbox.process(ticks)
+  ticks
+}
