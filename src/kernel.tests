@@ -1,3 +1,6 @@
+import ./model
+import ./receiver { Receiver }
+import ./samples
 import ./scenario { Flow, ReceiverPlan, max_number }
 
 fn at(times: [Ticks]) -> List<Flow> {
@@ -57,4 +60,37 @@ test "the largest numbers don't overflow, and quiet ticks take no time" {
     machine = run(Scenario { ticks: big, sort_cost, slice: big, receivers: [web, batch] })
     expect machine.receivers[0].charged == big - 5 and machine.idle_ticks == 4
   }
+}
+
+fn totals(receiver: Receiver) -> model.Totals {
+  model.Totals {
+    arrived: receiver.inbox.arrived,
+    delivered: receiver.inbox.delivered,
+    dropped: receiver.inbox.dropped,
+    queued: receiver.inbox.queued(),
+    being_processed: receiver.inbox.being_processed(),
+    completed: receiver.task.completed,
+    mean_delay: receiver.task.mean_delay(),
+    worst_delay: receiver.task.worst_delay(),
+    sorting_ticks: receiver.sorting_ticks,
+    processing_ticks: receiver.inbox.processing_ticks,
+    script_ticks: receiver.script_ticks,
+    charged: receiver.charged,
+  }
+}
+
+test "the kernel agrees with a model that goes one tick at a time" {
+  scenario = samples.scenario(seed: each(0..2000))
+  machine = run(scenario)
+  expect machine.now == scenario.ticks
+  expect model.Outcome { receivers: machine.receivers.map(totals), idle_ticks: machine.idle_ticks }
+    == model.run(scenario)
+}
+
+test "if sorting is free, a flood at a lower priority changes nothing for the others" {
+  quiet = Scenario { ..samples.scenario(seed: each(0..500)), sort_cost: 0 }
+  var flooded = copy quiet
+  flooded.receivers.push(ReceiverPlan { name: "flooded", priority: -2, flows: steady(1) })
+  expect run(flooded).receivers[..quiet.receivers.size].map(totals)
+    == run(quiet).receivers.map(totals)
 }

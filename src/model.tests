@@ -1,0 +1,159 @@
+// A slow, plain kernel to compare the real one with. It goes one tick at a time, keeps everything
+// in lists, and calls none of the program's code. It knows only flows with a fixed gap.
+import ./scenario { ReceiverPlan, Scenario, Step }
+
+// All that can be seen of a receiver at the end of a run.
+pub data Totals {
+  arrived: Int = 0,
+  delivered: Int = 0,
+  dropped: Int = 0,
+  queued: Int = 0,
+  being_processed: Int = 0,
+  completed: Int = 0,
+  mean_delay: Int? = none,
+  worst_delay: Int? = none,
+  sorting_ticks: Int = 0,
+  processing_ticks: Int = 0,
+  script_ticks: Int = 0,
+  charged: Int = 0,
+}
+
+pub data Outcome { receivers: List<Totals>, idle_ticks: Int }
+
+type Packet { arrived_at: Int, work_done: Int = 0 }
+
+type Process {
+  plan: ReceiverPlan,
+  packets: List<Packet> = [],
+  steps_done: Int = 0,
+  ticks_in_step: Int = 0,
+  ticks_in_turn: Int = 0,
+  request: Int = 0,
+  delays: List<Int> = [],
+  totals: Totals = Totals {},
+}
+
+type Model {
+  scenario: Scenario,
+  processes: List<Process>,
+  line: List<Int> = [],     // Those who want the CPU, in the order that they asked.
+  sorting: List<Int> = [],  // The receiver for each tick that the interrupt handler still owes.
+  idle_ticks: Int = 0,
+}
+
+pub fn run(scenario: Scenario) -> Outcome {
+  var model = Model { scenario, processes: scenario.receivers.map(plan => Process { plan }) }
+  for now in 0..scenario.ticks {
+    model.wake_sleepers()
+    model.take_arrivals(now)
+    model.use_cpu(now)
+  }
+
+  Outcome { receivers: model.processes.map(each => each.summary()), idle_ticks: model.idle_ticks }
+}
+
+fn Model.wake_sleepers(edit self) {
+  for id in 0..@processes.size {
+    edit process = @processes[id]
+    if process.step() is :sleep(length) and process.ticks_in_step == length { process.next_step() }
+    if process.step() is :sleep(_) { process.ticks_in_step += 1 }
+    @line_up(id)
+  }
+}
+
+fn Model.take_arrivals(edit self, now: Int) {
+  for id in 0..@processes.size {
+    count = @processes[id].plan.flows.count(flow => {
+      flow.from <= now < flow.until and (now - flow.from) % flow.min_gap == 0
+    })
+
+    for _ in 0..count { @take_arrival(id, now) }
+  }
+}
+
+fn Model.take_arrival(edit self, id: Int, now: Int) {
+  @sorting.grow_by(@scenario.sort_cost, id)
+  edit process = @processes[id]
+  process.totals.arrived += 1
+  if process.packets.size < process.plan.capacity {
+    process.packets.push(Packet { arrived_at: now })
+  } else {
+    process.totals.dropped += 1
+  }
+
+  @line_up(id)
+}
+
+fn Model.line_up(edit self, id: Int) {
+  if @processes[id].wants_cpu() { _ = @line.push_unique(id) }
+}
+
+fn Model.use_cpu(edit self, now: Int) {
+  if not @sorting.is_empty() {
+    id = @sorting.remove(0)
+    @processes[id].totals.sorting_ticks += 1
+    @processes[id].totals.charged += 1
+  } else if @line.map(id => @processes[id].plan.priority).max() is some(top) {
+    @run_process(@line.filter(id => @processes[id].plan.priority == top)[0], now)
+  } else {
+    @idle_ticks += 1
+  }
+}
+
+fn Model.run_process(edit self, id: Int, now: Int) {
+  edit process = @processes[id]
+  process.tick(now)
+  process.totals.charged += 1
+  process.ticks_in_turn += 1
+  if process.ticks_in_turn == @scenario.slice or not process.wants_cpu() {
+    process.ticks_in_turn = 0
+    @line.retain(other => other != id)
+    @line_up(id)
+  }
+}
+
+fn Process.step(self) -> Step { @plan.script[@steps_done % @plan.script.size] }
+
+fn Process.next_step(edit self) {
+  @steps_done += 1
+  @ticks_in_step = 0
+}
+
+fn Process.wants_cpu(self) -> Bool {
+  if @step() is :receive { not @packets.is_empty() } else { @step() is not :sleep(_) }
+}
+
+fn Process.tick(edit self, now: Int) {
+  if @step() is :receive and @packets[0].work_done < @plan.cost { return @process_one_tick() }
+
+  @totals.script_ticks += 1
+  @ticks_in_step += 1
+  match @step() {
+    :receive => {
+      @request = @packets.remove(0).arrived_at
+      @totals.delivered += 1
+    }
+    :compute(length) => if @ticks_in_step < length { return }
+    :reply => @delays.push(now + 1 - @request)
+    :sleep(_) => panic("a sleeping task ran")
+  }
+
+  @next_step()
+}
+
+fn Process.process_one_tick(edit self) {
+  at = @packets.find_where(packet => packet.work_done < @plan.cost) else panic("nothing to process")
+  @packets[at].work_done += 1
+  @totals.processing_ticks += 1
+}
+
+fn Process.summary(self) -> Totals {
+  Totals {
+    ..@totals,
+    queued: @packets.count(packet => packet.work_done == 0 or packet.work_done == @plan.cost),
+    being_processed: @packets.count(packet => 0 < packet.work_done < @plan.cost),
+    completed: @delays.size,
+    mean_delay: (F64(@delays.sum()) / F64(@delays.size)).round().to_int(),
+    worst_delay: @delays.max(),
+  }
+}

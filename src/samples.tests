@@ -1,0 +1,48 @@
+// Random scenarios with small numbers, so that ties, full queues and preemptions are common.
+import random { Rng }
+import ./scenario { Flow, ReceiverPlan, Scenario, Script, Step }
+
+pub fn scenario(seed: Int) -> Scenario {
+  var rng = random.new(seed), receivers = List<ReceiverPlan>()
+  for id in 0..rng.between(1, 5) { receivers.push(receiver(edit rng, "r{id}")) }
+  Scenario {
+    ticks: rng.between(1, 300),
+    sort_cost: rng.below(3),
+    slice: rng.between(1, 8),
+    receivers,
+  }
+}
+
+fn receiver(edit rng: Rng, name: Str) -> ReceiverPlan {
+  var flows = List<Flow>()
+  for _ in 0..rng.below(3) {
+    from = rng.below(60)
+    gap = rng.between(1, 40)
+    flows.push(Flow { from, until: from + rng.below(250), min_gap: gap, max_gap: gap })
+  }
+
+  ReceiverPlan {
+    name,
+    priority: rng.between(-1, 1),
+    capacity: rng.between(1, 4),
+    cost: rng.between(1, 6),
+    script: script(edit rng),
+    flows,
+  }
+}
+
+fn script(edit rng: Rng) -> Script {
+  var steps = List<Step>()
+  for _ in 0..rng.below(3) { steps.extend([:receive, :reply]) }
+  for _ in 0..rng.between(Int(steps.is_empty()), 3) {
+    step: Step = if rng.chance(0.5) {
+      :compute(rng.between(1, 9))
+    } else {
+      :sleep(rng.between(1, 30))
+    }
+
+    steps.insert(rng.between(0, steps.size), step)
+  }
+
+  steps
+}
