@@ -5,13 +5,15 @@ import ./scenario { Positive, Ticks }
 // A packet is represented by the time at which it arrived.
 pub type Inbox {
   pub readonly capacity: Positive,
-  pub readonly cost: Positive,    // The ticks that it takes to process one packet.
+  pub readonly cost: Positive,  // The ticks that it takes to process one packet.
+  pub readonly deadline: Ticks?,
   raw: Deque<Ticks> = Deque(),    // Packets that still need processing, oldest first.
   ready: Deque<Ticks> = Deque(),  // Processed packets that the task hasn't taken yet.
   progress: Ticks = 0,            // The ticks spent so far on the first raw packet.
   pub readonly arrived: Int = 0,
   pub readonly delivered: Int = 0,
   pub readonly dropped: Int = 0,
+  pub readonly in_time: Int = 0,  // The packets that were processed by their deadline.
   pub readonly processing_ticks: Int = 0,
 }
   claim @arrived == @delivered + @dropped + @raw.size + @ready.size
@@ -20,7 +22,9 @@ pub type Inbox {
   // All the processing went into packets that were kept.
   claim @processing_ticks == (@delivered + @ready.size) * @cost + @progress
 
-pub fn Inbox.new(capacity: Positive, cost: Positive) -> Inbox { Inbox { capacity, cost } }
+pub fn Inbox.new(capacity: Positive, cost: Positive, deadline: Ticks? = none) -> Inbox {
+  Inbox { capacity, cost, deadline }
+}
 
 // A packet is being processed from its first tick of processing to its last, even while preempted.
 pub fn Inbox.being_processed(self) -> Int {
@@ -49,8 +53,8 @@ pub fn Inbox.admit(edit self, arrived_at: Ticks) {
   if @raw.size + @ready.size < @capacity { @raw.push_back(arrived_at) } else { @dropped += 1 }
 }
 
-// Spends some ticks on the first raw packet.
-pub fn Inbox.process(edit self, ticks: Positive) {
+// Spends some ticks on the first raw packet, starting at `now`.
+pub fn Inbox.process(edit self, now: Ticks, ticks: Positive) {
   require @has_raw(), ticks <= @work_left()
   claim @processing_ticks == old @processing_ticks + ticks
   claim @dropped == old @dropped
@@ -60,7 +64,9 @@ pub fn Inbox.process(edit self, ticks: Positive) {
   if @progress < @cost { return }
 
   @progress = 0
-  @ready.push_back(@raw.pop_front() else never)
+  arrived_at = @raw.pop_front() else never
+  @ready.push_back(arrived_at)
+  if @deadline is some(deadline) and now + ticks <= arrived_at + deadline { @in_time += 1 }
 }
 
 // Hands the oldest processed packet to the task, and returns when it arrived.

@@ -5,9 +5,9 @@ test "a packet is queued, then processed, then delivered" {
   var inbox = Inbox(capacity: 2, cost: 5)
   inbox.admit(7)
   expect inbox.counts() == [0, 0, 1, 0]
-  inbox.process(3)
+  inbox.process(now: 7, ticks: 3)
   expect inbox.counts() == [0, 0, 0, 1] and inbox.work_left() == 2 and not inbox.has_ready()
-  inbox.process(2)
+  inbox.process(now: 10, ticks: 2)
   expect inbox.counts() == [0, 0, 1, 0] and not inbox.has_raw()
   expect inbox.deliver() == 7
   expect inbox.counts() == [1, 0, 0, 0]
@@ -17,8 +17,8 @@ test "a full queue drops the newcomer, and spends nothing on it" {
   var inbox = Inbox(capacity: 2, cost: 5)
   for time in 1..=3 { inbox.admit(time) }
   expect inbox.counts() == [0, 1, 2, 0] and inbox.processing_ticks == 0
-  inbox.process(5)
-  inbox.process(5)
+  inbox.process(now: 3, ticks: 5)
+  inbox.process(now: 8, ticks: 5)
   expect inbox.deliver() == 1
   expect inbox.deliver() == 2
 }
@@ -27,11 +27,20 @@ test "a packet keeps its place in the queue until it's delivered" {
   var inbox = Inbox(capacity: 1, cost: 2)
   for time in 0..3 {
     inbox.admit(time)
-    if inbox.has_raw() { inbox.process(1) }
+    if inbox.has_raw() { inbox.process(now: time, ticks: 1) }
   }
 
   expect inbox.counts() == [0, 2, 1, 0]
   _ = inbox.deliver()
   inbox.admit(3)
   expect inbox.counts() == [1, 2, 1, 0]
+}
+
+test "a packet is in time if its processing ends by the deadline" {
+  for (start, in_time) in [(13, 1), (14, 0)] {
+    var inbox = Inbox(capacity: 1, cost: 2, deadline: 5)
+    inbox.admit(10)
+    inbox.process(now: start, ticks: 2)
+    expect inbox.in_time == in_time and inbox.has_ready()
+  }
 }

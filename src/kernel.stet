@@ -78,7 +78,9 @@ fn Kernel.use_cpu(edit self, limit: Positive) {
   id = @run_queue.first() else return @machine.idle(limit)
   work = @machine.receivers[id].next_work() else panic("a receiver in the run queue has work")
   ticks = @machine.dispatch(id, work, min(limit, @run_queue.turn_left(id)))
-  @set_alarm_if_asleep(id, since: @machine.now)
+
+  // A helper can run while its task sleeps, and that sleep already has its alarm.
+  if work is not :help { @set_alarm_if_asleep(id, since: @machine.now) }
   @run_queue.spend(ticks, has_work: @machine.receivers[id].next_work() is not none)
 }
 

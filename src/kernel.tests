@@ -1,7 +1,7 @@
 import ./model
 import ./receiver { Receiver }
 import ./samples
-import ./scenario { Flow, ReceiverPlan, max_number }
+import ./scenario { Flow, ReceiverPlan, Step, max_number }
 
 fn at(times: [Ticks]) -> List<Flow> {
   times.map(time => Flow { from: time, until: time + 1, min_gap: 1, max_gap: 1 })
@@ -46,6 +46,35 @@ test "a flood loses its own packets, and nobody else's" {
   expect machine.receivers[1].inbox.dropped == 0 and machine.receivers[1].task.completed == 10
 }
 
+test "a helper meets deadlines while its task is busy, at its receiver's expense" {
+  busy = each(Step.compute(500), Step.sleep(500))
+  alone = ReceiverPlan {
+    name: "a",
+    deadline: 30,
+    script: [busy, :receive, :reply],
+    flows: at([9, 9]),
+  }
+
+  helped = ReceiverPlan { ..alone, has_helper: true }
+  expect run(Scenario { ticks: 100, receivers: [alone] }).receivers[0].inbox.in_time == 0
+
+  receiver = run(Scenario { ticks: 100, receivers: [helped] }).receivers[0]
+  expect receiver.inbox.in_time == 2 and receiver.helper_ticks == 20
+  expect receiver.charged == if busy is :sleep(_) { 22 } else { 100 }
+}
+
+test "a helper has only its receiver's priority" {
+  web = ReceiverPlan { name: "web", has_helper: true, script: [:sleep(999)], flows: at([0]) }
+  batch = ReceiverPlan { name: "batch", priority: 1, script: [:compute(999)] }
+  expect run(Scenario { ticks: 100, receivers: [web, batch] }).receivers[0].helper_ticks == 0
+}
+
+test "a flooded helper stops at a full queue, and lets its task run" {
+  web = ReceiverPlan { name: "web", has_helper: true, script: [:compute(999)], flows: steady(1) }
+  receiver = run(Scenario { ticks: 1000, sort_cost: 0, receivers: [web] }).receivers[0]
+  expect receiver.helper_ticks == 16 * 10 and receiver.script_ticks == 840
+}
+
 test "arrivals are counted even if the run ends while they're being sorted" {
   web = ReceiverPlan { name: "web", capacity: 3, flows: steady(1) }
   receiver = run(Scenario { ticks: 10, sort_cost: 4, receivers: [web] }).receivers[0]
@@ -69,11 +98,13 @@ fn totals(receiver: Receiver) -> model.Totals {
     dropped: receiver.inbox.dropped,
     queued: receiver.inbox.queued(),
     being_processed: receiver.inbox.being_processed(),
+    in_time: receiver.inbox.in_time,
     completed: receiver.task.completed,
     mean_delay: receiver.task.mean_delay(),
     worst_delay: receiver.task.worst_delay(),
     sorting_ticks: receiver.sorting_ticks,
     processing_ticks: receiver.inbox.processing_ticks,
+    helper_ticks: receiver.helper_ticks,
     script_ticks: receiver.script_ticks,
     charged: receiver.charged,
   }

@@ -9,11 +9,13 @@ pub data Totals {
   dropped: Int = 0,
   queued: Int = 0,
   being_processed: Int = 0,
+  in_time: Int = 0,
   completed: Int = 0,
   mean_delay: Int? = none,
   worst_delay: Int? = none,
   sorting_ticks: Int = 0,
   processing_ticks: Int = 0,
+  helper_ticks: Int = 0,
   script_ticks: Int = 0,
   charged: Int = 0,
 }
@@ -119,12 +121,21 @@ fn Process.next_step(edit self) {
   @ticks_in_step = 0
 }
 
+fn Process.needs_help(self) -> Bool {
+  @plan.has_helper and @step() is not :receive and @packets.any(each => each.work_done < @plan.cost)
+}
+
 fn Process.wants_cpu(self) -> Bool {
+  if @needs_help() { return true }
   if @step() is :receive { not @packets.is_empty() } else { @step() is not :sleep(_) }
 }
 
 fn Process.tick(edit self, now: Int) {
-  if @step() is :receive and @packets[0].work_done < @plan.cost { return @process_one_tick() }
+  if @step() is :receive and @packets[0].work_done < @plan.cost { return @process_one_tick(now) }
+  if @needs_help() {
+    @totals.helper_ticks += 1
+    return @process_one_tick(now)
+  }
 
   @totals.script_ticks += 1
   @ticks_in_step += 1
@@ -141,10 +152,14 @@ fn Process.tick(edit self, now: Int) {
   @next_step()
 }
 
-fn Process.process_one_tick(edit self) {
+fn Process.process_one_tick(edit self, now: Int) {
   at = @packets.find_where(packet => packet.work_done < @plan.cost) else panic("nothing to process")
   @packets[at].work_done += 1
   @totals.processing_ticks += 1
+  if @packets[at].work_done < @plan.cost { return }
+
+  waited = now + 1 - @packets[at].arrived_at
+  if @plan.deadline is some(deadline) and waited <= deadline { @totals.in_time += 1 }
 }
 
 fn Process.summary(self) -> Totals {

@@ -3,20 +3,27 @@ import ./inbox { Inbox }
 import ./scenario { Positive, ReceiverPlan, Ticks }
 import ./task { Task }
 
-// What a receiver does with its turn on the CPU.
-pub type Work = process | receive | compute(Positive) | reply
+// What a receiver does with its turn on the CPU. `help` is processing that its helper does.
+pub type Work = process | help | receive | compute(Positive) | reply
 
 pub type Receiver {
   pub readonly name: Text,
+  pub readonly has_helper: Bool,
   pub readonly inbox: Inbox,
   pub readonly task: Task,
   pub readonly sorting_ticks: Int = 0,
+  pub readonly helper_ticks: Int = 0,  // The part of the processing that the helper did.
   pub readonly script_ticks: Int = 0,
   pub readonly charged: Int = 0,
 }
 
 pub fn Receiver.new(plan: ReceiverPlan) -> Receiver {
-  Receiver { name: plan.name, inbox: Inbox(plan.capacity, plan.cost), task: Task(plan.script) }
+  Receiver {
+    name: plan.name,
+    has_helper: plan.has_helper,
+    inbox: Inbox(plan.capacity, plan.cost, plan.deadline),
+    task: Task(plan.script),
+  }
 }
 
 // Returns the ticks that served this receiver, whoever was charged for them.
@@ -38,11 +45,14 @@ pub fn Receiver.wake(edit self) {
   @task.finish_step()
 }
 
-// Returns none if it has no use for the CPU. Processing waits until the task asks for a packet.
+// Returns none if it has no use for the CPU. Processing waits until the task asks for a packet,
+// unless there's a helper. A helper goes ahead of its task, and uses the same priority and turns.
+// It can't starve the task, because what it processes stays in the queue until the task takes it.
 pub fn Receiver.next_work(self) -> Work? {
   match @task.step() {
     :receive if @inbox.has_ready() => :receive
     :receive => if @inbox.has_raw() { :process } else { none }
+    _ if @has_helper and @inbox.has_raw() => :help
     :compute(length) => :compute(length)
     :sleep(_) => none
     :reply => :reply
@@ -55,7 +65,12 @@ pub fn Receiver.perform(edit self, work: Work, now: Ticks, limit: Positive) -> T
 
   var ticks: Ticks = 1
   match work {
-    :process => return @process(limit)
+    :process => return @process(now, limit)
+    :help => {
+      helped = @process(now, limit)
+      @helper_ticks += helped
+      return helped
+    }
     :receive => @task.receive(@inbox.deliver())
     :compute(length) => ticks = @task.compute(length, limit)
     :reply => @task.reply(finished_at: now + 1)
@@ -65,8 +80,8 @@ pub fn Receiver.perform(edit self, work: Work, now: Ticks, limit: Positive) -> T
   ticks
 }
 
-fn Receiver.process(edit self, limit: Positive) -> Ticks {
+fn Receiver.process(edit self, now: Ticks, limit: Positive) -> Ticks {
   ticks = min(@inbox.work_left(), limit)
-  @inbox.process(ticks)
+  @inbox.process(now, ticks)
   ticks
 }

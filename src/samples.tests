@@ -26,6 +26,8 @@ fn receiver(edit rng: Rng, name: Str) -> ReceiverPlan {
     priority: rng.between(-1, 1),
     capacity: rng.between(1, 4),
     cost: rng.between(1, 6),
+    deadline: if rng.chance(0.8) { rng.below(20) } else { none },
+    has_helper: rng.chance(0.5),
     script: script(edit rng),
     flows,
   }

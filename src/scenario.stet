@@ -39,6 +39,8 @@ pub data ReceiverPlan {
   priority: Int = 0,        // A higher one runs first.
   capacity: Positive = 16,  // The packets that its queue holds.
   cost: Positive = 10,      // The ticks that it takes to process one packet.
+  deadline: Ticks? = none,  // How soon after its arrival a packet should have been processed.
+  has_helper: Bool = false,
   script: Script = [:receive, :reply],
   flows: List<Flow> = [],
 }
