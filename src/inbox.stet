@@ -1,9 +1,10 @@
 // One receiver's packets, from the door to its task. Only this module can move or count a packet,
 // so the claims below hold whatever the rest of the kernel does.
-import ./scenario { Positive, Ticks }
+import ./scenario { Policy, Positive, Ticks }
 
 // A packet is represented by the time at which it arrived.
 pub type Inbox {
+  pub readonly policy: Policy,
   pub readonly capacity: Positive,
   pub readonly cost: Positive,  // The ticks that it takes to process one packet.
   pub readonly deadline: Ticks?,
@@ -13,17 +14,27 @@ pub type Inbox {
   pub readonly arrived: Int = 0,
   pub readonly delivered: Int = 0,
   pub readonly dropped: Int = 0,
+  pub readonly wasted: Int = 0,   // The dropped packets that had already been processed.
   pub readonly in_time: Int = 0,  // The packets that were processed by their deadline.
   pub readonly processing_ticks: Int = 0,
 }
   claim @arrived == @delivered + @dropped + @raw.size + @ready.size
-  claim @raw.size + @ready.size <= @capacity
+  claim if @policy is :lazy { @raw.size + @ready.size <= @capacity and @wasted == 0 }
   claim @progress < @cost and (@progress == 0 or @raw.size > 0)
-  // All the processing went into packets that were kept.
-  claim @processing_ticks == (@delivered + @ready.size) * @cost + @progress
+  // All the processing went into packets that were kept, or that are counted as wasted.
+  claim @processing_ticks == (@delivered + @ready.size + @wasted) * @cost + @progress
+  // The lazy kernel drops packets only at the door.
+  claim every pub method except [admit] {
+    if @policy is :lazy { @dropped == old @dropped }
+  }
 
-pub fn Inbox.new(capacity: Positive, cost: Positive, deadline: Ticks? = none) -> Inbox {
-  Inbox { capacity, cost, deadline }
+pub fn Inbox.new(
+  policy: Policy,
+  capacity: Positive,
+  cost: Positive,
+  deadline: Ticks? = none,
+) -> Inbox {
+  Inbox { policy, capacity, cost, deadline }
 }
 
 // A packet is being processed from its first tick of processing to its last, even while preempted.
@@ -43,21 +54,27 @@ pub fn Inbox.has_ready(self) -> Bool { not @ready.is_empty() }
 // Returns the ticks of processing that the first raw packet still needs.
 pub fn Inbox.work_left(self) -> Int { @cost - @progress }
 
-// Queues an arrival, or drops it if the queue is full.
-pub fn Inbox.admit(edit self, arrived_at: Ticks) {
-  claim @arrived == old @arrived + 1
-  claim @dropped == old @dropped + Int(old @queued() + old @being_processed() == @capacity)
+// Queues an arrival or drops it, and returns whether it was queued. The eager kernel's raw packets
+// wait in a backlog that all receivers share, so it's that backlog which has to have room.
+pub fn Inbox.admit(edit self, arrived_at: Ticks, is_backlog_full: Bool = false) -> Bool {
+  claim @arrived == old @arrived + 1 and @dropped == old @dropped + Int(not result)
+  claim if @policy is :lazy { result == not (old self).is_full() }
   claim @processing_ticks == old @processing_ticks
 
+  has_room = match @policy {
+    :lazy => @raw.size + @ready.size < @capacity
+    :eager => not is_backlog_full
+  }
+
   @arrived += 1
-  if @raw.size + @ready.size < @capacity { @raw.push_back(arrived_at) } else { @dropped += 1 }
+  if has_room { @raw.push_back(arrived_at) } else { @dropped += 1 }
+  has_room
 }
 
 // Spends some ticks on the first raw packet, starting at `now`.
 pub fn Inbox.process(edit self, now: Ticks, ticks: Positive) {
   require @has_raw(), ticks <= @work_left()
   claim @processing_ticks == old @processing_ticks + ticks
-  claim @dropped == old @dropped
 
   @processing_ticks += ticks
   @progress += ticks
@@ -65,6 +82,12 @@ pub fn Inbox.process(edit self, now: Ticks, ticks: Positive) {
 
   @progress = 0
   arrived_at = @raw.pop_front() else never
+  if @ready.size == @capacity {  // Only the eager kernel finds this out so late.
+    @dropped += 1
+    @wasted += 1
+    return
+  }
+
   @ready.push_back(arrived_at)
   if @deadline is some(deadline) and now + ticks <= arrived_at + deadline { @in_time += 1 }
 }
@@ -76,3 +99,5 @@ pub fn Inbox.deliver(edit self) -> Ticks {
   @delivered += 1
   @ready.pop_front() else never
 }
+
+pub spec fn Inbox.is_full(self) -> Bool { @arrived - @delivered - @dropped == @capacity }

@@ -2,8 +2,8 @@
 fn Inbox.counts(self) -> [Int; 4] { [@delivered, @dropped, @queued(), @being_processed()] }
 
 test "a packet is queued, then processed, then delivered" {
-  var inbox = Inbox(capacity: 2, cost: 5)
-  inbox.admit(7)
+  var inbox = Inbox(:lazy, capacity: 2, cost: 5)
+  _ = inbox.admit(7)
   expect inbox.counts() == [0, 0, 1, 0]
   inbox.process(now: 7, ticks: 3)
   expect inbox.counts() == [0, 0, 0, 1] and inbox.work_left() == 2 and not inbox.has_ready()
@@ -14,8 +14,8 @@ test "a packet is queued, then processed, then delivered" {
 }
 
 test "a full queue drops the newcomer, and spends nothing on it" {
-  var inbox = Inbox(capacity: 2, cost: 5)
-  for time in 1..=3 { inbox.admit(time) }
+  var inbox = Inbox(:lazy, capacity: 2, cost: 5)
+  for time in 1..=3 { _ = inbox.admit(time) }
   expect inbox.counts() == [0, 1, 2, 0] and inbox.processing_ticks == 0
   inbox.process(now: 3, ticks: 5)
   inbox.process(now: 8, ticks: 5)
@@ -24,23 +24,33 @@ test "a full queue drops the newcomer, and spends nothing on it" {
 }
 
 test "a packet keeps its place in the queue until it's delivered" {
-  var inbox = Inbox(capacity: 1, cost: 2)
+  var inbox = Inbox(:lazy, capacity: 1, cost: 2)
   for time in 0..3 {
-    inbox.admit(time)
+    _ = inbox.admit(time)
     if inbox.has_raw() { inbox.process(now: time, ticks: 1) }
   }
 
   expect inbox.counts() == [0, 2, 1, 0]
   _ = inbox.deliver()
-  inbox.admit(3)
+  _ = inbox.admit(3)
   expect inbox.counts() == [1, 2, 1, 0]
 }
 
 test "a packet is in time if its processing ends by the deadline" {
   for (start, in_time) in [(13, 1), (14, 0)] {
-    var inbox = Inbox(capacity: 1, cost: 2, deadline: 5)
-    inbox.admit(10)
+    var inbox = Inbox(:lazy, capacity: 1, cost: 2, deadline: 5)
+    _ = inbox.admit(10)
     inbox.process(now: start, ticks: 2)
     expect inbox.in_time == in_time and inbox.has_ready()
   }
+}
+
+test "the eager kernel processes a packet before it finds that the queue is full" {
+  var inbox = Inbox(:eager, capacity: 1, cost: 5, deadline: 99)
+  expect inbox.admit(0)
+  expect inbox.admit(0)
+  expect not inbox.admit(0, is_backlog_full: true)
+  inbox.process(now: 0, ticks: 5)
+  inbox.process(now: 5, ticks: 5)
+  expect inbox.counts() == [0, 2, 1, 0] and inbox.wasted == 1 and inbox.in_time == 1
 }

@@ -2,7 +2,7 @@
 // depends on how much happens in it and not on its ticks.
 import ./machine { Machine }
 import ./run_queue { RunQueue }
-import ./scenario { Positive, Scenario, Ticks }
+import ./scenario { Policy, Positive, Scenario, Ticks }
 import ./traffic { Traffic }
 
 // The end of a task's sleep.
@@ -20,17 +20,17 @@ type Kernel {
 }
 
 // Runs a scenario, and returns the machine as it is at the end.
-pub fn run(scenario: Scenario) -> Machine {
-  var kernel = Kernel(scenario)
+pub fn run(scenario: Scenario, policy: Policy) -> Machine {
+  var kernel = Kernel(scenario, policy)
   while kernel.advance() {}
   take kernel.machine
 }
 
-fn Kernel.new(scenario: Scenario) -> Kernel {
+fn Kernel.new(scenario: Scenario, policy: Policy) -> Kernel {
   var kernel = Kernel {
     end: scenario.ticks,
     sort_cost: scenario.sort_cost,
-    machine: Machine(scenario),
+    machine: Machine(scenario, policy),
     traffic: Traffic(scenario),
     run_queue: RunQueue(scenario.receivers.map(plan => plan.priority), scenario.slice),
   }
@@ -75,7 +75,17 @@ fn Kernel.interrupt(edit self) {
 }
 
 fn Kernel.use_cpu(edit self, limit: Positive) {
-  id = @run_queue.first() else return @machine.idle(limit)
+  if @machine.first_in_backlog() is some(id) {
+    @machine.process_backlog(limit)
+    @schedule_if_runnable(id)
+  } else if @run_queue.first() is some(id) {
+    @run_receiver(id, limit)
+  } else {
+    @machine.idle(limit)
+  }
+}
+
+fn Kernel.run_receiver(edit self, id: Size, limit: Positive) {
   work = @machine.receivers[id].next_work() else panic("a receiver in the run queue has work")
   ticks = @machine.dispatch(id, work, min(limit, @run_queue.turn_left(id)))
 

@@ -13,35 +13,37 @@ fn steady(gap: Positive) -> List<Flow> {
 
 test "a request is sorted, processed, received, computed and answered" {
   web = ReceiverPlan { name: "web", script: [:receive, :compute(5), :reply], flows: at([3]) }
-  machine = run(Scenario { ticks: 100, sort_cost: 2, receivers: [web] })
+  machine = run(Scenario { ticks: 100, sort_cost: 2, receivers: [web] }, :lazy)
   expect machine.receivers[0].task.worst_delay() == 2 + 10 + 1 + 5 + 1
   expect machine.receivers[0].charged == 19 and machine.idle_ticks == 81
 }
 
 test "processing waits until the task asks for a packet" {
   web = ReceiverPlan { name: "web", script: [:sleep(50), :receive, :reply], flows: at([0]) }
-  expect run(Scenario { ticks: 50, receivers: [web] }).receivers[0].inbox.processing_ticks == 0
-  expect run(Scenario { ticks: 53, receivers: [web] }).receivers[0].inbox.processing_ticks == 3
+  expect run(Scenario { ticks: 50, receivers: [web] }, :lazy).receivers[0].inbox.processing_ticks
+    == 0
+  expect run(Scenario { ticks: 53, receivers: [web] }, :lazy).receivers[0].inbox.processing_ticks
+    == 3
 }
 
 test "processing runs at the receiver's priority" {
   web = ReceiverPlan { name: "web", flows: at([0]) }
   batch = ReceiverPlan { name: "batch", priority: 1, script: [:compute(30), :sleep(99)] }
-  machine = run(Scenario { ticks: 100, receivers: [web, batch] })
+  machine = run(Scenario { ticks: 100, receivers: [web, batch] }, :lazy)
   expect machine.receivers[0].task.worst_delay() == 1 + 30 + 10 + 2
 }
 
 test "processing comes out of the receiver's own turns" {
   web = ReceiverPlan { name: "web", flows: steady(1) }
   batch = ReceiverPlan { name: "batch", script: [:compute(1)] }
-  machine = run(Scenario { ticks: 1000, sort_cost: 0, receivers: [web, batch] })
+  machine = run(Scenario { ticks: 1000, sort_cost: 0, receivers: [web, batch] }, :lazy)
   expect machine.receivers.map(receiver => receiver.charged) == [500, 500]
 }
 
 test "a flood loses its own packets, and nobody else's" {
   web = ReceiverPlan { name: "web", flows: steady(2) }
   editor = ReceiverPlan { name: "editor", priority: 1, capacity: 1, flows: steady(100) }
-  machine = run(Scenario { ticks: 1000, receivers: [web, editor] })
+  machine = run(Scenario { ticks: 1000, receivers: [web, editor] }, :lazy)
   expect machine.receivers[0].inbox.dropped > 400
   expect machine.receivers[1].inbox.dropped == 0 and machine.receivers[1].task.completed == 10
 }
@@ -56,9 +58,9 @@ test "a helper meets deadlines while its task is busy, at its receiver's expense
   }
 
   helped = ReceiverPlan { ..alone, has_helper: true }
-  expect run(Scenario { ticks: 100, receivers: [alone] }).receivers[0].inbox.in_time == 0
+  expect run(Scenario { ticks: 100, receivers: [alone] }, :lazy).receivers[0].inbox.in_time == 0
 
-  receiver = run(Scenario { ticks: 100, receivers: [helped] }).receivers[0]
+  receiver = run(Scenario { ticks: 100, receivers: [helped] }, :lazy).receivers[0]
   expect receiver.inbox.in_time == 2 and receiver.helper_ticks == 20
   expect receiver.charged == if busy is :sleep(_) { 22 } else { 100 }
 }
@@ -66,18 +68,34 @@ test "a helper meets deadlines while its task is busy, at its receiver's expense
 test "a helper has only its receiver's priority" {
   web = ReceiverPlan { name: "web", has_helper: true, script: [:sleep(999)], flows: at([0]) }
   batch = ReceiverPlan { name: "batch", priority: 1, script: [:compute(999)] }
-  expect run(Scenario { ticks: 100, receivers: [web, batch] }).receivers[0].helper_ticks == 0
+  expect run(Scenario { ticks: 100, receivers: [web, batch] }, :lazy).receivers[0].helper_ticks == 0
 }
 
 test "a flooded helper stops at a full queue, and lets its task run" {
   web = ReceiverPlan { name: "web", has_helper: true, script: [:compute(999)], flows: steady(1) }
-  receiver = run(Scenario { ticks: 1000, sort_cost: 0, receivers: [web] }).receivers[0]
+  receiver = run(Scenario { ticks: 1000, sort_cost: 0, receivers: [web] }, :lazy).receivers[0]
   expect receiver.helper_ticks == 16 * 10 and receiver.script_ticks == 840
+}
+
+test "the eager kernel spends a flood's ticks on packets that nobody reads" {
+  web = ReceiverPlan { name: "web", flows: steady(2) }
+  editor = ReceiverPlan { name: "editor", priority: 1, flows: steady(100) }
+  machine = run(Scenario { ticks: 1000, receivers: [web, editor] }, :eager)
+  expect machine.receivers.map(receiver => receiver.task.completed) == [0, 0]
+  expect machine.receivers[0].inbox.wasted > 0 and machine.receivers[1].inbox.dropped > 0
+}
+
+test "the eager kernel charges whoever it interrupted, and nobody if it was idle" {
+  web = ReceiverPlan { name: "web", script: [:sleep(999)], flows: at([5, 60]) }
+  batch = ReceiverPlan { name: "batch", script: [:compute(20), :sleep(999)] }
+  machine = run(Scenario { ticks: 100, receivers: [web, batch] }, :eager)
+  expect machine.receivers.map(receiver => receiver.charged) == [0, 20 + 11]
+  expect machine.uncharged_ticks == machine.idle_ticks + 11
 }
 
 test "arrivals are counted even if the run ends while they're being sorted" {
   web = ReceiverPlan { name: "web", capacity: 3, flows: steady(1) }
-  receiver = run(Scenario { ticks: 10, sort_cost: 4, receivers: [web] }).receivers[0]
+  receiver = run(Scenario { ticks: 10, sort_cost: 4, receivers: [web] }, :lazy).receivers[0]
   expect (receiver.inbox.arrived, receiver.inbox.dropped, receiver.charged) == (10, 7, 10)
 }
 
@@ -86,8 +104,11 @@ test "the largest numbers don't overflow, and quiet ticks take no time" {
   web = ReceiverPlan { name: "web", capacity: big, cost: big, flows: at([5, big - 1]) }
   batch = ReceiverPlan { name: "batch", script: [:compute(1), :sleep(big)] }
   for sort_cost in [0, max_number] {
-    machine = run(Scenario { ticks: big, sort_cost, slice: big, receivers: [web, batch] })
-    expect machine.receivers[0].charged == big - 5 and machine.idle_ticks == 4
+    machine =
+      run(Scenario { ticks: big, sort_cost, slice: big, receivers: [web, batch] }, each(Policy.all))
+    receiver = machine.receivers[0]
+    expect receiver.sorting_ticks + receiver.inbox.processing_ticks == big - 5
+    expect machine.idle_ticks == 4 and (machine.policy is :eager or receiver.charged == big - 5)
   }
 }
 
@@ -96,6 +117,7 @@ fn totals(receiver: Receiver) -> model.Totals {
     arrived: receiver.inbox.arrived,
     delivered: receiver.inbox.delivered,
     dropped: receiver.inbox.dropped,
+    wasted: receiver.inbox.wasted,
     queued: receiver.inbox.queued(),
     being_processed: receiver.inbox.being_processed(),
     in_time: receiver.inbox.in_time,
@@ -110,18 +132,22 @@ fn totals(receiver: Receiver) -> model.Totals {
   }
 }
 
-test "the kernel agrees with a model that goes one tick at a time" {
+test "both kernels agree with a model that goes one tick at a time" {
   scenario = samples.scenario(seed: each(0..2000))
-  machine = run(scenario)
+  policy = each(Policy.all)
+  machine = run(scenario, policy)
   expect machine.now == scenario.ticks
-  expect model.Outcome { receivers: machine.receivers.map(totals), idle_ticks: machine.idle_ticks }
-    == model.run(scenario)
+  expect model.Outcome {
+    receivers: machine.receivers.map(totals),
+    idle_ticks: machine.idle_ticks,
+    uncharged_ticks: machine.uncharged_ticks,
+  } == model.run(scenario, policy)
 }
 
 test "if sorting is free, a flood at a lower priority changes nothing for the others" {
   quiet = Scenario { ..samples.scenario(seed: each(0..500)), sort_cost: 0 }
   var flooded = copy quiet
   flooded.receivers.push(ReceiverPlan { name: "flooded", priority: -2, flows: steady(1) })
-  expect run(flooded).receivers[..quiet.receivers.size].map(totals)
-    == run(quiet).receivers.map(totals)
+  expect run(flooded, :lazy).receivers[..quiet.receivers.size].map(totals)
+    == run(quiet, :lazy).receivers.map(totals)
 }

@@ -1,26 +1,70 @@
 // The clock and the accounts. Time passes only through this module's methods, and each of them says
 // whom its ticks served and who pays for them.
 import ./receiver { Receiver, Work }
-import ./scenario { Positive, Scenario, Ticks }
+import ./scenario { Policy, Positive, Scenario, Ticks }
 import ./traffic { Arrival }
 
 pub type Machine {
+  pub readonly policy: Policy,
   pub readonly receivers: List<Receiver>,
   pub readonly now: Ticks = 0,
   pub readonly idle_ticks: Int = 0,
+  pub readonly uncharged_ticks: Int = 0,
+  // The eager kernel's shared queue, which names the receiver of each raw packet, oldest first.
+  backlog: Deque<Size> = Deque(),
+  backlog_capacity: Positive,
+  // Whom an interrupt would interrupt. It's none if the CPU was idle.
+  last_to_run: Size? = none,
 }
   claim @now == @idle_ticks + @receivers.sum(receiver => receiver.ticks_used())
-  claim every receiver in @receivers { receiver.charged == receiver.ticks_used() }
+  claim @now == @uncharged_ticks + @receivers.sum(receiver => receiver.charged)
+  claim every receiver in @receivers { receiver.inbox.policy == @policy }
+  claim if @policy is :lazy {
+    every receiver in @receivers { receiver.charged == receiver.ticks_used() }
+  }
 
-pub fn Machine.new(scenario: Scenario) -> Machine {
-  Machine { receivers: scenario.receivers.map(plan => Receiver(plan)) }
+pub fn Machine.new(scenario: Scenario, policy: Policy) -> Machine {
+  Machine {
+    policy,
+    receivers: scenario.receivers.map(plan => Receiver(plan, policy)),
+    backlog_capacity: scenario.backlog,
+  }
 }
 
-// The interrupt handler, which takes `ticks` to sort an arrival into its receiver's queue.
+// The interrupt handler, which takes `ticks` to sort an arrival into a queue.
 pub fn Machine.sort(edit self, arrival: Arrival, ticks: Ticks) {
-  edit receiver = @receivers[arrival.receiver]
-  receiver.admit(arrival.time, ticks)
-  receiver.charge(ticks)
+  // In the lazy kernel, an arrival is dropped exactly if its own receiver's queue is full, and it
+  // changes nothing for anyone else.
+  claim if @policy is :lazy {
+    every id, before in old @receivers {
+      if id == arrival.receiver {
+        @receivers[id].inbox.dropped == before.inbox.dropped + Int(before.inbox.is_full())
+      } else {
+        identical(@receivers[id], before)
+      }
+    }
+  }
+
+  is_backlog_full = @backlog.size == @backlog_capacity
+  is_queued = @receivers[arrival.receiver].admit(arrival.time, ticks, is_backlog_full)
+  if is_queued and @policy is :eager { @backlog.push_back(arrival.receiver) }
+
+  payer = if @policy is :lazy { some(arrival.receiver) } else { @last_to_run }
+  if payer is some(id) { @receivers[id].charge(ticks) } else { @uncharged_ticks += ticks }
+  @now += ticks
+}
+
+// Returns the receiver of the packet that the eager kernel has to process before any task runs.
+pub fn Machine.first_in_backlog(self) -> Size? { try @backlog.first() }
+
+// Works on that packet for at most `limit` ticks, at the expense of whoever was interrupted.
+pub fn Machine.process_backlog(edit self, limit: Positive) {
+  require @policy is :eager, not @backlog.is_empty()
+
+  edit receiver = @receivers[@backlog[0]]
+  if receiver.inbox.work_left() <= limit { @backlog.pop_front() }
+  ticks = receiver.process(@now, limit)
+  if @last_to_run is some(id) { @receivers[id].charge(ticks) } else { @uncharged_ticks += ticks }
   @now += ticks
 }
 
@@ -29,12 +73,15 @@ pub fn Machine.dispatch(edit self, id: Size, work: Work, limit: Positive) -> Tic
   edit receiver = @receivers[id]
   ticks = receiver.perform(work, @now, limit)
   receiver.charge(ticks)
+  @last_to_run = id
   @now += ticks
   ticks
 }
 
 pub fn Machine.idle(edit self, ticks: Ticks) {
   @idle_ticks += ticks
+  @uncharged_ticks += ticks
+  @last_to_run = none
   @now += ticks
 }
 

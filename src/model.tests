@@ -1,12 +1,13 @@
 // A slow, plain kernel to compare the real one with. It goes one tick at a time, keeps everything
 // in lists, and calls none of the program's code. It knows only flows with a fixed gap.
-import ./scenario { ReceiverPlan, Scenario, Step }
+import ./scenario { Policy, ReceiverPlan, Scenario, Step }
 
 // All that can be seen of a receiver at the end of a run.
 pub data Totals {
   arrived: Int = 0,
   delivered: Int = 0,
   dropped: Int = 0,
+  wasted: Int = 0,
   queued: Int = 0,
   being_processed: Int = 0,
   in_time: Int = 0,
@@ -20,7 +21,7 @@ pub data Totals {
   charged: Int = 0,
 }
 
-pub data Outcome { receivers: List<Totals>, idle_ticks: Int }
+pub data Outcome { receivers: List<Totals>, idle_ticks: Int, uncharged_ticks: Int }
 
 type Packet { arrived_at: Int, work_done: Int = 0 }
 
@@ -37,21 +38,31 @@ type Process {
 
 type Model {
   scenario: Scenario,
+  policy: Policy,
   processes: List<Process>,
   line: List<Int> = [],     // Those who want the CPU, in the order that they asked.
   sorting: List<Int> = [],  // The receiver for each tick that the interrupt handler still owes.
+  backlog: List<(Int, Packet)> = [],
+  interrupted: Int? = none,
   idle_ticks: Int = 0,
+  uncharged_ticks: Int = 0,
 }
 
-pub fn run(scenario: Scenario) -> Outcome {
-  var model = Model { scenario, processes: scenario.receivers.map(plan => Process { plan }) }
+pub fn run(scenario: Scenario, policy: Policy) -> Outcome {
+  processes = scenario.receivers.map(plan => Process { plan })
+  var model = Model { scenario, policy, processes }
   for now in 0..scenario.ticks {
     model.wake_sleepers()
     model.take_arrivals(now)
     model.use_cpu(now)
   }
 
-  Outcome { receivers: model.processes.map(each => each.summary()), idle_ticks: model.idle_ticks }
+  for (id, packet) in model.backlog { model.processes[id].packets.push(packet) }
+  Outcome {
+    receivers: model.processes.map(each => each.summary()),
+    idle_ticks: model.idle_ticks,
+    uncharged_ticks: model.uncharged_ticks,
+  }
 }
 
 fn Model.wake_sleepers(edit self) {
@@ -77,7 +88,9 @@ fn Model.take_arrival(edit self, id: Int, now: Int) {
   @sorting.grow_by(@scenario.sort_cost, id)
   edit process = @processes[id]
   process.totals.arrived += 1
-  if process.packets.size < process.plan.capacity {
+  if @policy is :eager and @backlog.size < @scenario.backlog {
+    @backlog.push((id, Packet { arrived_at: now }))
+  } else if @policy is :lazy and process.packets.size < process.plan.capacity {
     process.packets.push(Packet { arrived_at: now })
   } else {
     process.totals.dropped += 1
@@ -94,15 +107,44 @@ fn Model.use_cpu(edit self, now: Int) {
   if not @sorting.is_empty() {
     id = @sorting.remove(0)
     @processes[id].totals.sorting_ticks += 1
-    @processes[id].totals.charged += 1
+    @charge(if @policy is :lazy { some(id) } else { @interrupted })
+  } else if not @backlog.is_empty() {
+    @process_backlog(now)
+    @charge(@interrupted)
   } else if @line.map(id => @processes[id].plan.priority).max() is some(top) {
     @run_process(@line.filter(id => @processes[id].plan.priority == top)[0], now)
   } else {
     @idle_ticks += 1
+    @interrupted = none
+    @charge(none)
   }
 }
 
+fn Model.charge(edit self, payer: Int?) {
+  if payer is some(id) { @processes[id].totals.charged += 1 } else { @uncharged_ticks += 1 }
+}
+
+fn Model.process_backlog(edit self, now: Int) {
+  id = @backlog[0].0
+  edit process = @processes[id]
+  process.totals.processing_ticks += 1
+  @backlog[0].1.work_done += 1
+  if @backlog[0].1.work_done < process.plan.cost { return }
+
+  (_, packet) = @backlog.remove(0)
+  if process.packets.size < process.plan.capacity {
+    process.packets.push(packet)
+    process.check_deadline(packet, now)
+  } else {
+    process.totals.dropped += 1
+    process.totals.wasted += 1
+  }
+
+  @line_up(id)
+}
+
 fn Model.run_process(edit self, id: Int, now: Int) {
+  @interrupted = id
   edit process = @processes[id]
   process.tick(now)
   process.totals.charged += 1
@@ -156,9 +198,11 @@ fn Process.process_one_tick(edit self, now: Int) {
   at = @packets.find_where(packet => packet.work_done < @plan.cost) else panic("nothing to process")
   @packets[at].work_done += 1
   @totals.processing_ticks += 1
-  if @packets[at].work_done < @plan.cost { return }
+  if @packets[at].work_done == @plan.cost { @check_deadline(@packets[at], now) }
+}
 
-  waited = now + 1 - @packets[at].arrived_at
+fn Process.check_deadline(edit self, packet: Packet, now: Int) {
+  waited = now + 1 - packet.arrived_at
   if @plan.deadline is some(deadline) and waited <= deadline { @totals.in_time += 1 }
 }
 

@@ -1,6 +1,6 @@
 // A task together with its inbox, and the ticks that went into serving it.
 import ./inbox { Inbox }
-import ./scenario { Positive, ReceiverPlan, Ticks }
+import ./scenario { Policy, Positive, ReceiverPlan, Ticks }
 import ./task { Task }
 
 // What a receiver does with its turn on the CPU. `help` is processing that its helper does.
@@ -17,11 +17,11 @@ pub type Receiver {
   pub readonly charged: Int = 0,
 }
 
-pub fn Receiver.new(plan: ReceiverPlan) -> Receiver {
+pub fn Receiver.new(plan: ReceiverPlan, policy: Policy) -> Receiver {
   Receiver {
     name: plan.name,
     has_helper: plan.has_helper,
-    inbox: Inbox(plan.capacity, plan.cost, plan.deadline),
+    inbox: Inbox(policy, plan.capacity, plan.cost, plan.deadline),
     task: Task(plan.script),
   }
 }
@@ -33,10 +33,11 @@ pub spec fn Receiver.ticks_used(self) -> Int {
 
 pub fn Receiver.charge(edit self, ticks: Ticks) { @charged += ticks }
 
-// Takes an arrival from the interrupt handler, which spent `ticks` sorting it.
-pub fn Receiver.admit(edit self, arrived_at: Ticks, ticks: Ticks) {
-  @inbox.admit(arrived_at)
+// Takes an arrival from the interrupt handler, which spent `ticks` sorting it. Returns whether it
+// was queued.
+pub fn Receiver.admit(edit self, arrived_at: Ticks, ticks: Ticks, is_backlog_full: Bool) -> Bool {
   @sorting_ticks += ticks
+  @inbox.admit(arrived_at, is_backlog_full)
 }
 
 pub fn Receiver.wake(edit self) {
@@ -49,10 +50,11 @@ pub fn Receiver.wake(edit self) {
 // unless there's a helper. A helper goes ahead of its task, and uses the same priority and turns.
 // It can't starve the task, because what it processes stays in the queue until the task takes it.
 pub fn Receiver.next_work(self) -> Work? {
+  has_postponed_work = @inbox.policy is :lazy and @inbox.has_raw()
   match @task.step() {
     :receive if @inbox.has_ready() => :receive
-    :receive => if @inbox.has_raw() { :process } else { none }
-    _ if @has_helper and @inbox.has_raw() => :help
+    :receive => if has_postponed_work { :process } else { none }
+    _ if @has_helper and has_postponed_work => :help
     :compute(length) => :compute(length)
     :sleep(_) => none
     :reply => :reply
@@ -80,7 +82,8 @@ pub fn Receiver.perform(edit self, work: Work, now: Ticks, limit: Positive) -> T
   ticks
 }
 
-fn Receiver.process(edit self, now: Ticks, limit: Positive) -> Ticks {
+// Works on its oldest raw packet for at most `limit` ticks, and returns how many it used.
+pub fn Receiver.process(edit self, now: Ticks, limit: Positive) -> Ticks {
   ticks = min(@inbox.work_left(), limit)
   @inbox.process(now, ticks)
   ticks

@@ -9,6 +9,7 @@ pub fn scenario(seed: Int) -> Scenario {
     ticks: rng.between(1, 300),
     sort_cost: rng.below(3),
     slice: rng.between(1, 8),
+    backlog: rng.between(1, 5),
     receivers,
   }
 }

@@ -7,6 +7,9 @@ pub const max_number = 1_000_000_000_000_000_000
 pub type Ticks = Int where 0 <= it <= max_number
 pub type Positive = Int where 1 <= it <= max_number
 
+// When a kernel processes a packet: once its receiver runs, or at interrupt time.
+pub type Policy = lazy | eager
+
 // A stream of packets. The first arrives at `from`, and none arrives at `until` or later. Each gap
 // between two of them is drawn evenly from `min_gap` to `max_gap`.
 pub data Flow { from: Ticks, until: Ticks, min_gap: Positive, max_gap: Positive }
@@ -46,9 +49,10 @@ pub data ReceiverPlan {
 }
 
 pub data Scenario {
-  ticks: Positive,        // The length of the run.
-  sort_cost: Ticks = 1,   // The ticks that the interrupt handler takes to sort one arrival.
-  slice: Positive = 100,  // The length of a turn among receivers of equal priority.
+  ticks: Positive,         // The length of the run.
+  sort_cost: Ticks = 1,    // The ticks that the interrupt handler takes to sort one arrival.
+  slice: Positive = 100,   // The length of a turn among receivers of equal priority.
+  backlog: Positive = 64,  // The packets that can wait for the eager kernel to process them.
   seed: Int = 0,
   receivers: List<ReceiverPlan> = [],
 }
