@@ -1,0 +1,101 @@
+const full = """
+  # Every kind of line.
+  ticks 5_000
+  sort 0
+  slice 7  # a comment
+  backlog 8
+  seed 9
+
+  receiver web
+    priority -2
+    queue 3
+    cost 4
+    deadline 0
+    helper
+    script receive, compute 5,sleep 6 , reply
+    traffic every 2..3 from 10 until 20
+    traffic every 4
+  receiver rédaction
+    queue 1
+  """
+
+fn problem(text: Str) -> Text {
+  _ = parse(text) catch e { return "{e}" }
+  "accepted"
+}
+
+test "every setting is read" {
+  web = ReceiverPlan {
+    name: "web",
+    priority: -2,
+    capacity: 3,
+    cost: 4,
+    deadline: 0,
+    has_helper: true,
+    script: [:receive, :compute(5), :sleep(6), :reply],
+    flows: [
+      Flow { from: 10, until: 20, min_gap: 2, max_gap: 3 },
+      Flow { from: 0, until: max_number, min_gap: 4, max_gap: 4 },
+    ],
+  }
+
+  receivers: List<ReceiverPlan> = [web, ReceiverPlan { name: "rédaction", capacity: 1 }]
+  expect parse(full)
+    == Scenario { ticks: 5000, sort_cost: 0, slice: 7, backlog: 8, seed: 9, receivers }
+  expect parse("\u{feff}" + full.replace("\n", "\r\n").replace(" ", "\t")) == parse(full)
+}
+
+test "traffic can be listed, or bounded at either end" {
+  scenario = parse("receiver a\ntraffic at 9 2 2\ntraffic every 1 from 5\ntraffic every 1 until 6")
+  expect scenario.receivers[0].flows == [
+    single_packet(9),
+    single_packet(2),
+    single_packet(2),
+    Flow { from: 5, until: max_number, min_gap: 1, max_gap: 1 },
+    Flow { from: 0, until: 6, min_gap: 1, max_gap: 1 },
+  ]
+}
+
+test "a mistake in the machine's settings is named, with its line" {
+  expect problem("# nothing") == "the scenario has no receiver"
+  expect problem("\nticks 0") == "line 2: expected a whole number from 1 to 10^18, but found `0`"
+  expect problem("sort") == "line 1: expected a whole number from 0 to 10^18, but found nothing"
+  expect problem("ticks 1000000000000000001").contains("a whole number")
+  expect problem("ticks 1000000000000000000\nreceiver a") == "accepted"
+  expect problem("sort 1\nsort 1") == "line 2: `sort` is given twice"
+  expect problem("queue 1").contains("seed or receiver, but found `queue`")
+}
+
+test "a mistake in a receiver is named, with its line" {
+  (line, message) = each(
+    ("receiver a", "there's already a receiver named `a`"),
+    ("receiver", "one printable word, but found nothing"),
+    ("receiver b c", "one printable word"),
+    ("receiver \u{1b}[2J", "one printable word"),
+    ("ticks 5", "traffic or receiver, but found `ticks`"),
+    ("priority high", "from -10^18 to 10^18"),
+    ("queue 0", "from 1 to"),
+    ("cost 1 2", "but found `1 2`"),
+    ("helper no", "nothing after `helper`"),
+    ("script", "`reply`, but found nothing"),
+    ("script compute 0", "from 1 to"),
+    ("script receive reply", "but found `receive reply`"),
+    ("script reply, receive", "have to come in pairs"),
+    ("traffic at", "expected `at TIME...`"),
+    ("traffic at -1", "from 0 to"),
+    ("traffic every 0", "from 1 to"),
+    ("traffic every 3..", "but found nothing"),
+    ("traffic every 3..2", "the shorter gap first"),
+    ("traffic every 1 from 5 until 4", "ends before it starts"),
+  )
+
+  found = problem("receiver a\n{line}")
+  expect found.starts_with("line 2: ") and found.contains(message)
+}
+
+test "a damaged file is read or refused, without a panic" (position: u16, new_byte: u8?) {
+  var input = copy full.bytes
+  index = Int(position) % input.size
+  if new_byte is some(byte) { input[index] = byte } else { input.truncate(index) }
+  _ = problem(input.utf8_lossy())
+}
