@@ -1,7 +1,10 @@
 import ./model
+import ./parse
 import ./receiver { Receiver }
 import ./samples
 import ./scenario { Flow, ReceiverPlan, Step, max_number }
+
+const wildfire: [u8] = embed "../examples/wildfire.txt"
 
 fn at(times: [Ticks]) -> List<Flow> {
   times.map(time => Flow { from: time, until: time + 1, min_gap: 1, max_gap: 1 })
@@ -150,4 +153,17 @@ test "if sorting is free, a flood at a lower priority changes nothing for the ot
   flooded.receivers.push(ReceiverPlan { name: "flooded", priority: -2, flows: steady(1) })
   expect run(flooded, :lazy).receivers[..quiet.receivers.size].map(totals)
     == run(quiet, :lazy).receivers.map(totals)
+}
+
+test "in the wildfire example, only the lazy kernel lets the editors publish" {
+  scenario = Scenario { ..parse.parse(wildfire.utf8_lossy()), seed: each(0..5) }
+  lazy = run(scenario, :lazy).receivers.map(totals)
+  eager = run(scenario, :eager).receivers.map(totals)
+  expect lazy.map(own => own.arrived) == eager.map(own => own.arrived)
+
+  [readers, editors, maps] = lazy else panic("the example has three receivers")
+  expect readers.completed > 5 * eager[0].completed
+  expect editors.dropped == 0 and editors.worst_delay is some(delay) and delay < 10_000
+  expect eager[1].dropped > 0 and eager[1].worst_delay is some(stall) and stall > 500_000
+  expect maps.charged == maps.script_ticks
 }
