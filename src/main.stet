@@ -3,6 +3,7 @@
 // Runs a scenario under the lazy kernel and the eager one, and compares them.
 import cli
 import io
+import parallel
 import system
 import ./kernel
 import ./parse
@@ -36,7 +37,9 @@ fn main() -> u8 {
     }
   }
 
-  comparison = report.compare(kernel.run(scenario, :lazy), kernel.run(scenario, :eager))
+  (lazy, eager) =
+    parallel.both_complete(() => kernel.run(scenario, :lazy), () => kernel.run(scenario, :eager))
+  comparison = report.compare(lazy, eager)
   io.with_stdout(add => add(comparison)) catch e { return complain(3, "output was lost: {e}") }
 
   0
