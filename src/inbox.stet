@@ -51,6 +51,9 @@ pub fn Inbox.queued(self) -> Int {
 pub fn Inbox.has_raw(self) -> Bool { not @raw.is_empty() }
 pub fn Inbox.has_ready(self) -> Bool { not @ready.is_empty() }
 
+// Returns when the oldest packet that's still here arrived.
+pub fn Inbox.oldest(self) -> Ticks? { try (@ready.first() else @raw.first()) }
+
 // Returns the ticks of processing that the first raw packet still needs.
 pub fn Inbox.work_left(self) -> Int { @cost - @progress }
 

@@ -1,6 +1,5 @@
 import ./model
 import ./parse
-import ./receiver { Receiver }
 import ./samples
 import ./scenario { Flow, ReceiverPlan, Step, max_number }
 
@@ -115,8 +114,8 @@ test "the largest numbers don't overflow, and quiet ticks take no time" {
   }
 }
 
-fn totals(receiver: Receiver) -> model.Totals {
-  model.Totals {
+fn totals(machine: Machine) -> List<model.Totals> {
+  machine.receivers.map(receiver => model.Totals {
     arrived: receiver.inbox.arrived,
     delivered: receiver.inbox.delivered,
     dropped: receiver.inbox.dropped,
@@ -127,12 +126,13 @@ fn totals(receiver: Receiver) -> model.Totals {
     completed: receiver.task.completed,
     mean_delay: receiver.task.mean_delay(),
     worst_delay: receiver.task.worst_delay(),
+    longest_wait: receiver.longest_wait(machine.now),
     sorting_ticks: receiver.sorting_ticks,
     processing_ticks: receiver.inbox.processing_ticks,
     helper_ticks: receiver.helper_ticks,
     script_ticks: receiver.script_ticks,
     charged: receiver.charged,
-  }
+  })
 }
 
 test "both kernels agree with a model that goes one tick at a time" {
@@ -141,7 +141,7 @@ test "both kernels agree with a model that goes one tick at a time" {
   machine = run(scenario, policy)
   expect machine.now == scenario.ticks
   expect model.Outcome {
-    receivers: machine.receivers.map(totals),
+    receivers: totals(machine),
     idle_ticks: machine.idle_ticks,
     uncharged_ticks: machine.uncharged_ticks,
   } == model.run(scenario, policy)
@@ -151,14 +151,13 @@ test "if sorting is free, a flood at a lower priority changes nothing for the ot
   quiet = Scenario { ..samples.scenario(seed: each(0..500)), sort_cost: 0 }
   var flooded = copy quiet
   flooded.receivers.push(ReceiverPlan { name: "flooded", priority: -2, flows: steady(1) })
-  expect run(flooded, :lazy).receivers[..quiet.receivers.size].map(totals)
-    == run(quiet, :lazy).receivers.map(totals)
+  expect totals(run(flooded, :lazy))[..quiet.receivers.size] == totals(run(quiet, :lazy))
 }
 
 test "in the wildfire example, only the lazy kernel lets the editors publish" {
   scenario = Scenario { ..parse.parse(wildfire.utf8_lossy()), seed: each(0..5) }
-  lazy = run(scenario, :lazy).receivers.map(totals)
-  eager = run(scenario, :eager).receivers.map(totals)
+  lazy = totals(run(scenario, :lazy))
+  eager = totals(run(scenario, :eager))
   expect lazy.map(own => own.arrived) == eager.map(own => own.arrived)
 
   [readers, editors, maps] = lazy else panic("the example has three receivers")

@@ -19,11 +19,11 @@ const small = """
   """
 
 const small_report = """
-  REQUESTS  kernel  arrived  completed  mean delay  worst delay  processed in time
-  web       lazy          3          2          16           18                  -
-            eager         3          1          19           19                  -
-  editor    lazy          1          1           5            5                  1
-            eager         1          1          14           14                  0
+  REQUESTS  kernel  completed  mean delay  worst delay  oldest waiting  in time
+  web       lazy            2          16           18               -        -
+            eager           1          19           19              20        -
+  editor    lazy            1           5            5               -        1
+            eager           1          14           14               -        0
 
   PACKETS  kernel  arrived  delivered  dropped  queued  processing  wasted
   web      lazy          3          2        1       0           0       0

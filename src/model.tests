@@ -14,6 +14,7 @@ pub data Totals {
   completed: Int = 0,
   mean_delay: Int? = none,
   worst_delay: Int? = none,
+  longest_wait: Int? = none,
   sorting_ticks: Int = 0,
   processing_ticks: Int = 0,
   helper_ticks: Int = 0,
@@ -59,7 +60,7 @@ pub fn run(scenario: Scenario, policy: Policy) -> Outcome {
 
   for (id, packet) in model.backlog { model.processes[id].packets.push(packet) }
   Outcome {
-    receivers: model.processes.map(each => each.summary()),
+    receivers: model.processes.map(each => each.summary(scenario.ticks)),
     idle_ticks: model.idle_ticks,
     uncharged_ticks: model.uncharged_ticks,
   }
@@ -206,7 +207,9 @@ fn Process.check_deadline(edit self, packet: Packet, now: Int) {
   if @plan.deadline is some(deadline) and waited <= deadline { @totals.in_time += 1 }
 }
 
-fn Process.summary(self) -> Totals {
+fn Process.summary(self, end: Int) -> Totals {
+  var waits = @packets.map(packet => end - packet.arrived_at)
+  if @totals.delivered > @delays.size { waits.push(end - @request) }
   Totals {
     ..@totals,
     queued: @packets.count(packet => packet.work_done == 0 or packet.work_done == @plan.cost),
@@ -214,5 +217,6 @@ fn Process.summary(self) -> Totals {
     completed: @delays.size,
     mean_delay: (F64(@delays.sum()) / F64(@delays.size)).round().to_int(),
     worst_delay: @delays.max(),
+    longest_wait: waits.max(),
   }
 }

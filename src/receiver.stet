@@ -31,6 +31,11 @@ pub spec fn Receiver.ticks_used(self) -> Int {
   @sorting_ticks + @inbox.processing_ticks + @script_ticks
 }
 
+// Returns how long its oldest unanswered request has waited, not counting those that were dropped.
+pub fn Receiver.longest_wait(self, now: Ticks) -> Int? {
+  now - try (@task.request else @inbox.oldest())
+}
+
 pub fn Receiver.charge(edit self, ticks: Ticks) { @charged += ticks }
 
 // Takes an arrival from the interrupt handler, which spent `ticks` sorting it. Returns whether it

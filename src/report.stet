@@ -2,42 +2,35 @@
 import unicode { Align }
 import ./machine { Machine }
 import ./receiver { Receiver }
+import ./scenario { Ticks }
 
 type Row = List<Text>
 
+const request_headings: Row = [
+  "completed", "mean delay", "worst delay", "oldest waiting", "in time",
+]
+
+const packet_headings: Row = ["arrived", "delivered", "dropped", "queued", "processing", "wasted"]
+const tick_headings: Row = ["sort", "process", "help", "script", "used", "charged"]
+
 pub fn compare(lazy: Machine, eager: Machine) -> Text {
-  requests = rows(
-    [
-      "REQUESTS", "kernel", "arrived", "completed", "mean delay", "worst delay",
-      "processed in time",
-    ],
-    lazy,
-    eager,
-    request_figures,
-  )
-  packets = rows(
-    ["PACKETS", "kernel", "arrived", "delivered", "dropped", "queued", "processing", "wasted"],
-    lazy,
-    eager,
-    packet_figures,
-  )
-  var ticks = rows(
-    ["TICKS", "kernel", "sort", "process", "help", "script", "used", "charged"],
-    lazy,
-    eager,
-    tick_figures,
-  )
+  requests =
+    rows("REQUESTS", request_headings, lazy, eager, each => request_figures(each, lazy.now))
+  packets = rows("PACKETS", packet_headings, lazy, eager, packet_figures)
+  var ticks = rows("TICKS", tick_headings, lazy, eager, tick_figures)
   ticks.push(row("(idle)", lazy, idle_figures(lazy)))
   ticks.push(row("", eager, idle_figures(eager)))
   "{layout(requests)}\n{layout(packets)}\n{layout(ticks)}"
 }
 
-fn request_figures(receiver: Receiver) -> List<Int?> {
+// The delays cover only completed requests, so without the longest wait, a kernel that had stopped
+// answering would look quick.
+fn request_figures(receiver: Receiver, end: Ticks) -> List<Int?> {
   [
-    receiver.inbox.arrived,
     receiver.task.completed,
     receiver.task.mean_delay(),
     receiver.task.worst_delay(),
+    receiver.longest_wait(end),
     receiver.inbox.deadline.map(_ => receiver.inbox.in_time),
   ]
 }
@@ -72,12 +65,14 @@ fn idle_figures(machine: Machine) -> List<Int?> {
 
 // Returns the headings, and then a row for each receiver under each kernel.
 fn rows(
-  take headings: Row,
+  title: Str,
+  headings: Row,
   lazy: Machine,
   eager: Machine,
   figures: fn(Receiver) -> List<Int?>,
 ) -> List<Row> {
-  var all: List<Row> = [headings]
+  labels: Row = [title, "kernel"]
+  var all: List<Row> = [labels + headings]
   for id, receiver in lazy.receivers {
     all.push(row(receiver.name, lazy, figures(receiver)))
     all.push(row("", eager, figures(eager.receivers[id])))

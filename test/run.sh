@@ -21,7 +21,7 @@ expect_text() {
 # One request: 1 tick to sort, 10 to process, 1 to receive and 1 to reply.
 printf 'ticks 100\nreceiver web\ntraffic at 5\n' > one
 expect_exit 0 "$PROGRAM" < one
-expect_text out 'web       lazy          1          1          13           13'
+expect_text out 'web       lazy            1          13           13'
 
 printf 'receiver web\nqueue 0\n' > wrong
 expect_exit 1 "$PROGRAM" wrong
