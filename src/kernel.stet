@@ -21,8 +21,14 @@ type Kernel {
 
 // Runs a scenario, and returns the machine as it is at the end.
 pub fn run(scenario: Scenario, policy: Policy) -> Machine {
+  claim result.policy == policy and result.now == scenario.ticks
+
   var kernel = Kernel(scenario, policy)
-  while kernel.advance() {}
+  while kernel.advance() {
+    invariant kernel.machine.policy == policy and kernel.end == scenario.ticks
+    invariant kernel.machine.now <= kernel.end
+  }
+
   take kernel.machine
 }
 
@@ -46,8 +52,11 @@ fn Kernel.new(scenario: Scenario, policy: Policy) -> Kernel {
 // Handles one event or one stretch of work, and returns false once the run is over. Sorting can put
 // the clock ahead of several events, which are then handled in the order that they were due.
 fn Kernel.advance(edit self) -> Bool {
+  claim @machine.policy == old @machine.policy and @end == old @end
+  claim if old @machine.now <= @end { @machine.now <= @end and (result or @machine.now == @end) }
+
   next_alarm = @alarms.peek()?.time else @end
-  next_event = min(next_alarm, @traffic.next_time())
+  next_event = min(min(next_alarm, @traffic.next_time()), @end)  // The end is an event too.
   if next_event > @machine.now {
     @use_cpu(limit: next_event - @machine.now)
   } else if next_event == @end {

@@ -70,6 +70,11 @@ pub fn Machine.process_backlog(edit self, limit: Positive) {
 
 // Gives a receiver the CPU for at most `limit` ticks, and returns how many it used.
 pub fn Machine.dispatch(edit self, id: Size, work: Work, limit: Positive) -> Ticks {
+  claim @receivers[id].charged == old @receivers[id].charged + result and @now == old @now + result
+  claim every other, before in old @receivers {
+    other == id or identical(@receivers[other], before)
+  }
+
   edit receiver = @receivers[id]
   ticks = receiver.perform(work, @now, limit)
   receiver.charge(ticks)
