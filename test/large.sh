@@ -1,0 +1,58 @@
+#!/bin/sh
+# Runs large scenarios through the built program, $PROGRAM, and checks that the printed figures add up.
+set -eu
+
+# Takes a scenario's file, its ticks, and the number of packets that it sends.
+check() {
+  "$PROGRAM" "$1" > report
+  tr -d , < report | awk -v name="$1" -v ticks="$2" -v packets="$3" '
+    function expect(holds, rule) { if (!holds) { print name ": " rule ": " $0; failed = 1 } }
+    $2 == "kernel" { table = $1; next }
+    NF < 7 || table == "REQUESTS" { next }
+    { kernel = $(NF - 6) }
+    table == "PACKETS" {
+      expect($(NF - 5) == $(NF - 4) + $(NF - 3) + $(NF - 2) + $(NF - 1), "a packet is missing")
+      expect(kernel == "eager" || $NF == 0, "processing was wasted")
+      arrived[kernel] += $(NF - 5)
+    }
+    table == "TICKS" {
+      expect(kernel == "eager" || $(NF - 1) == $NF, "the charge is wrong")
+      used[kernel] += $(NF - 1)
+      charged[kernel] += $NF
+    }
+    END {
+      expect(arrived["lazy"] == packets && arrived["eager"] == packets, "the arrivals are wrong")
+      expect(used["lazy"] == ticks && used["eager"] == ticks, "a used tick is missing")
+      expect(charged["lazy"] == ticks && charged["eager"] == ticks, "a charged tick is missing")
+      exit failed
+    }'
+}
+
+cat > long <<END
+ticks 1_000_000_000
+receiver readers
+  cost 40
+  script receive, compute 60, reply
+  traffic every 25
+receiver editors
+  priority 1
+  helper
+  script receive, compute 400, sleep 2000, reply
+  traffic every 2000
+END
+check long 1000000000 40500000
+
+awk 'BEGIN {
+  print "ticks 10000000"
+  for (i = 0; i < 100000; i++) {
+    print "receiver r" i "\npriority " i % 7 "\nhelper\nscript receive, sleep 500, reply"
+    print "traffic every 1000000 from " i * 7
+  }
+}' > wide
+check wide 10000000 1000000
+
+awk 'BEGIN {
+  print "ticks 100000000\nreceiver recorded\nqueue 1000000\nscript receive, compute 90, reply"
+  for (i = 1000000; i > 0; i--) print "traffic at " i * 37
+}' > recorded
+check recorded 100000000 1000000
