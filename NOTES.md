@@ -22,3 +22,24 @@ SPEC.md is a brief, so these were decided here. The owner may want them otherwis
 6. A flood at a lower priority delays me only by the time it takes to sort.
 7. The comparison is fair: both kernels get the same arrivals, and a scenario always gives the same
    report.
+
+## Other rules
+- Within a tick, sleeps end first, then packets arrive, and then the CPU works. Ties go by the order
+  of the receivers in the scenario.
+- A packet is queued or dropped in the tick that it arrives. Its sorting then runs ahead of
+  everything else, and only the part that fits before the run ends is charged.
+- In the lazy kernel, a packet holds its place in the queue from its arrival to its delivery. In the
+  eager one, it holds a place in the backlog until it's processed, and only then needs one in the
+  queue.
+- A helper starts as soon as there's a packet to process, whatever the deadline, and runs ahead of
+  its own task. The two share one priority and one turn.
+- Interrupts don't shorten anybody's turn. A preempted receiver keeps its place and the rest of its
+  turn. One that runs out of work goes behind its equals when it has more, with a whole turn.
+- Priorities are strict, so a receiver that always has work starves those below it.
+- The eager kernel charges an interrupt to the last task that ran, or to nobody if the CPU has been
+  idle since.
+- A mean delay is rounded to the nearest tick, with halves going up.
+- Traffic may be listed in any order. What's due after the run has ended never arrives.
+- Random gaps depend on the seed, the receiver's position and its own `traffic` lines, so changing
+  one receiver's traffic leaves the others' alone.
+- A scenario is refused if it has no receiver, repeats a name, or gives a setting twice.
