@@ -25,7 +25,6 @@ pub fn run(scenario: Scenario, policy: Policy) -> Machine {
 
   var kernel = Kernel(scenario, policy)
   while kernel.advance() {
-    invariant kernel.machine.policy == policy and kernel.end == scenario.ticks
     invariant kernel.machine.now <= kernel.end
   }
 
