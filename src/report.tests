@@ -1,0 +1,72 @@
+import ./kernel
+import ./model
+import ./parse
+import ./samples
+import ./scenario { Policy, Scenario }
+
+// A figure's heading, and its value, which is none for a dash.
+type Figure = (Text, Int?)
+
+fn report_of(scenario: Scenario) -> Text {
+  compare(kernel.run(scenario, :lazy), kernel.run(scenario, :eager))
+}
+
+// Reads a receiver's figures back from all three tables, each with the heading that's above it.
+fn printed(report: Str, name: Str, policy: Policy) -> List<Figure> {
+  var figures = List<Figure>(), headings = List<Text>(), owner = ""
+  for line in report.lines().filter(each => not each.is_empty()) {
+    var cells = line.split_text("  ").filter(cell => cell != "").map(cell => "{cell.trim()}")
+    if not line.starts_with(" ") { owner = cells.remove(0) }
+    if cells[0] == "kernel" { headings = cells }
+    if owner != name or cells[0] != policy.name { continue }
+
+    for at in 1..cells.size {
+      figures.push((headings[at], cells[at].replace(",", "").to_int()))
+    }
+  }
+
+  figures
+}
+
+fn expected_figures(totals: model.Totals, has_deadline: Bool) -> List<Figure> {
+  [
+    ("completed", totals.completed),
+    ("mean delay", totals.mean_delay),
+    ("worst delay", totals.worst_delay),
+    ("oldest waiting", totals.longest_wait),
+    ("in time", if has_deadline { totals.in_time } else { none }),
+    ("arrived", totals.arrived),
+    ("delivered", totals.delivered),
+    ("dropped", totals.dropped),
+    ("queued", totals.queued),
+    ("processing", totals.being_processed),
+    ("wasted", totals.wasted),
+    ("sort", totals.sorting_ticks),
+    ("process", totals.processing_ticks - totals.helper_ticks),
+    ("help", totals.helper_ticks),
+    ("script", totals.script_ticks),
+    ("used", totals.sorting_ticks + totals.processing_ticks + totals.script_ticks),
+    ("charged", totals.charged),
+  ]
+}
+
+test "a run that ends partway through a packet shows it under processing, and the rest as queued" {
+  report = report_of(parse.parse("ticks 5\nreceiver web\ntraffic at 0 0 0"))
+  figures = printed(report, "web", each(Policy.all))
+  expect figures.has(("queued", 2)) and figures.has(("processing", 1))
+}
+
+test "each of the model's figures is printed in its own row, under its own heading" {
+  scenario = samples.scenario(seed: each(0..200))
+  report = report_of(scenario)
+  for policy in Policy.all {
+    outcome = model.run(scenario, policy)
+    for id, plan in scenario.receivers {
+      expect printed(report, plan.name, policy)
+        == expected_figures(outcome.receivers[id], has_deadline: plan.deadline is not none)
+    }
+
+    expect printed(report, "(idle)", policy).filter(figure => figure.1 is not none)
+      == [("used", outcome.idle_ticks), ("charged", outcome.uncharged_ticks)]
+  }
+}
