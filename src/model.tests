@@ -1,5 +1,6 @@
 // A slow, plain kernel to compare the real one with. It goes one tick at a time, keeps everything
-// in lists, and calls none of the program's code. It knows only flows with a fixed gap.
+// in lists, and calls none of the program's code. It draws all of a run's traffic beforehand.
+import random
 import ./scenario { Policy, ReceiverPlan, Scenario, Step }
 
 // All that can be seen of a receiver at the end of a run.
@@ -28,6 +29,7 @@ type Packet { arrived_at: Int, work_done: Int = 0 }
 
 type Process {
   plan: ReceiverPlan,
+  sent: List<Int>,  // The time of every packet that's sent to it.
   packets: List<Packet> = [],
   steps_done: Int = 0,
   ticks_in_step: Int = 0,
@@ -50,7 +52,11 @@ type Model {
 }
 
 pub fn run(scenario: Scenario, policy: Policy) -> Outcome {
-  processes = scenario.receivers.map(plan => Process { plan })
+  processes = List.filled_by(scenario.receivers.size, id => Process {
+    plan: scenario.receivers[id],
+    sent: times_sent(scenario, id),
+  })
+
   var model = Model { scenario, policy, processes }
   for now in 0..scenario.ticks {
     model.wake_sleepers()
@@ -66,6 +72,20 @@ pub fn run(scenario: Scenario, policy: Policy) -> Outcome {
   }
 }
 
+// Each receiver has a stream of seeds, and each of its flows takes the next one for its gaps.
+fn times_sent(scenario: Scenario, id: Int) -> List<Int> {
+  var times = List<Int>(), seeds = random.stream(scenario.seed, id)
+  for flow in scenario.receivers[id].flows {
+    var gaps = random.new(seeds.next()), time = Int(flow.from)
+    while time < flow.until and time < scenario.ticks {
+      times.push(time)
+      time += gaps.between(flow.min_gap, flow.max_gap)
+    }
+  }
+
+  times
+}
+
 fn Model.wake_sleepers(edit self) {
   for id in 0..@processes.size {
     edit process = @processes[id]
@@ -77,10 +97,7 @@ fn Model.wake_sleepers(edit self) {
 
 fn Model.take_arrivals(edit self, now: Int) {
   for id in 0..@processes.size {
-    count = @processes[id].plan.flows.count(flow => {
-      flow.from <= now < flow.until and (now - flow.from) % flow.min_gap == 0
-    })
-
+    count = @processes[id].sent.count(time => time == now)
     for _ in 0..count { @take_arrival(id, now) }
   }
 }

@@ -10,6 +10,7 @@ pub fn scenario(seed: Int) -> Scenario {
     sort_cost: rng.below(3),
     slice: rng.between(1, 8),
     backlog: rng.between(1, 5),
+    seed,
     receivers,
   }
 }
@@ -18,8 +19,9 @@ fn receiver(edit rng: Rng, name: Str) -> ReceiverPlan {
   var flows = List<Flow>()
   for _ in 0..rng.below(3) {
     from = rng.below(60)
-    gap = rng.between(1, 40)
-    flows.push(Flow { from, until: from + rng.below(250), min_gap: gap, max_gap: gap })
+    min_gap = rng.between(1, 40)
+    max_gap = if rng.chance(0.5) { min_gap } else { min_gap + rng.between(1, 20) }
+    flows.push(Flow { from, until: from + rng.below(250), min_gap, max_gap })
   }
 
   ReceiverPlan {

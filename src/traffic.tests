@@ -40,3 +40,17 @@ test "one receiver's traffic doesn't change another's" (seed: Int) {
   expect arrivals(100, [[jittery, jittery], [jittery]], seed).filter(arrival => arrival.1 == 1)
     == arrivals(100, [[], [jittery]], seed)
 }
+
+test "no two flows get the same random gaps, whether or not they share a receiver or a seed" {
+  // The flows take turns, so that an arrival's time shows which of them sent it.
+  flows = List.filled_by(3, turn => Flow { ..jittery, from: turn * 1000, until: (turn + 1) * 1000 })
+  var sequences = Set<List<Int>>()
+  for seed in 0..3 {
+    found = arrivals(3000, [flows, flows, flows], seed)
+    for _, own in found.group_by(((time, receiver)) => (time / 1000, receiver)) {
+      sequences.add(own.map(((time, _)) => time % 1000))
+    }
+  }
+
+  expect sequences.size == 3 * 3 * 3
+}
