@@ -19,7 +19,8 @@ SPEC.md is a brief, so these were decided here. The owner may want them otherwis
 3. I'm charged for every tick that served me, my helper's included, and for nobody else's.
 4. Every packet sent to me is delivered, dropped, queued or being processed, and only one of those.
 5. No tick of the run goes missing or is counted twice.
-6. A flood at a lower priority delays me only by the time it takes to sort.
+6. While I have work, no tick goes to a lower priority's processing, helper or script, whatever
+   sorting costs. So when sorting is free, a flood at a lower priority changes nothing for me.
 7. The comparison is fair: both kernels get the same arrivals, and a scenario always gives the same
    report.
 
@@ -28,6 +29,8 @@ SPEC.md is a brief, so these were decided here. The owner may want them otherwis
   of the receivers in the scenario.
 - A packet is queued or dropped in the tick that it arrives. Its sorting then runs ahead of
   everything else, and only the part that fits before the run ends is charged.
+- Sorting a lower priority's packet can delay me by more than the sorting itself, since a higher
+  priority may get work in the meantime and go first.
 - In the lazy kernel, a packet holds its place in the queue from its arrival to its delivery. In the
   eager one, it holds a place in the backlog until it's processed, and only then needs one in the
   queue.

@@ -154,6 +154,19 @@ test "if sorting is free, a flood at a lower priority changes nothing for the ot
   expect totals(run(flooded, :lazy))[..quiet.receivers.size] == totals(run(quiet, :lazy))
 }
 
+test "a lower priority's sorting can put a reply behind a higher priority, but its own work waits" {
+  alerts = ReceiverPlan { name: "alerts", priority: 2, script: [:sleep(13), :compute(100)] }
+  editor = ReceiverPlan { name: "editor", priority: 1, flows: at([0]) }
+  readers = ReceiverPlan { name: "readers", has_helper: each(false, true), flows: at([1]) }
+  quiet = run(Scenario { ticks: 300, receivers: [alerts, editor] }, :lazy)
+  expect quiet.receivers[1].task.worst_delay() == 13
+
+  // All that readers has had by the end of the editor's reply is its one tick of sorting.
+  machine = run(Scenario { ticks: each(114, 300), receivers: [alerts, editor, readers] }, :lazy)
+  expect machine.receivers[1].task.worst_delay() == 114
+  expect machine.receivers[2].charged == if machine.now == 114 { 1 } else { 13 }
+}
+
 test "in the wildfire example, only the lazy kernel lets the editors publish" {
   scenario = Scenario { ..parse.parse(wildfire.utf8_lossy()), seed: each(0..5) }
   lazy = totals(run(scenario, :lazy))
