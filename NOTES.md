@@ -11,7 +11,7 @@ SPEC.md is a brief, so these were decided here. The owner may want them otherwis
 - **What is time-sensitive work?** Processing a packet within its receiver's deadline, as when a
   sender waits for an acknowledgment. A packet that misses the deadline is still delivered.
 - **Whom does the other kernel charge?** The task that it interrupted, as traditional Unix does.
-  Rules 1 to 3 and 6 are promises of the lazy kernel alone.
+  Rules 1 to 3, 6 and 8 are promises of the lazy kernel alone.
 
 ## Rules that must always hold
 1. My packets are dropped only when my own queue is full, whatever anyone else is sent.
@@ -23,6 +23,8 @@ SPEC.md is a brief, so these were decided here. The owner may want them otherwis
    sorting costs. So when sorting is free, a flood at a lower priority changes nothing for me.
 7. The comparison is fair: both kernels get the same arrivals, and a scenario always gives the same
    report.
+8. My packets aren't processed until my task asks for one, unless I have a helper. Either way, that
+   processing runs at my priority.
 
 ## Other rules
 - Within a tick, sleeps end first, then packets arrive, and then the CPU works. Ties go by the order

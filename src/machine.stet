@@ -22,6 +22,25 @@ pub type Machine {
   claim if @policy is :lazy {
     every receiver in @receivers { receiver.charged == receiver.ticks_used() }
   }
+  // The lazy kernel spends ticks on a receiver's processing and script only by giving it the CPU.
+  claim every method except [dispatch] {
+    if @policy is :lazy {
+      every id, before in old @receivers {
+        @receivers[id].inbox.processing_ticks == before.inbox.processing_ticks
+          and @receivers[id].script_ticks == before.script_ticks
+      }
+    }
+  }
+  // Its processing waits until the task asks for a packet, unless the receiver has a helper.
+  claim every method {
+    if @policy is :lazy {
+      every id, before in old @receivers {
+        before.is_waiting_for_packet()
+          or before.has_helper
+          or @receivers[id].inbox.processing_ticks == before.inbox.processing_ticks
+      }
+    }
+  }
 
 pub fn Machine.new(scenario: Scenario, policy: Policy) -> Machine {
   Machine {
@@ -70,6 +89,7 @@ pub fn Machine.process_backlog(edit self, limit: Positive) {
 
 // Gives a receiver the CPU for at most `limit` ticks, and returns how many it used.
 pub fn Machine.dispatch(edit self, id: Size, work: Work, limit: Positive) -> Ticks {
+  proved require id < @receivers.size and @receivers[id].next_work() == work
   claim @receivers[id].charged == old @receivers[id].charged + result and @now == old @now + result
   claim every other, before in old @receivers {
     other == id or identical(@receivers[other], before)

@@ -31,6 +31,11 @@ pub spec fn Receiver.ticks_used(self) -> Int {
   @sorting_ticks + @inbox.processing_ticks + @script_ticks
 }
 
+// Whether its task has asked for a packet, and has no processed one to take.
+pub spec fn Receiver.is_waiting_for_packet(self) -> Bool {
+  @task.step() is :receive and not @inbox.has_ready()
+}
+
 // Returns how long its oldest unanswered request has waited, not counting those that were dropped.
 pub fn Receiver.longest_wait(self, now: Ticks) -> Int? {
   now - try (@task.request else @inbox.oldest())

@@ -10,6 +10,7 @@ pub type Task {
   total_delay: i128 = 0,
   worst_delay: Ticks? = none,
 }
+  claim @position < @script.size
 
 pub fn Task.new(script: Script) -> Task { Task { script } }
 
