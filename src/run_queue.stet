@@ -8,7 +8,6 @@ fn is_ahead(a: Place, b: Place) -> Bool {
   a.priority > b.priority or (a.priority == b.priority and a.ticket < b.ticket)
 }
 
-// `turn_left` is 0 exactly when the receiver isn't in the line.
 type Member { priority: Int, turn_left: Ticks = 0 }
 
 pub type RunQueue {
@@ -17,19 +16,49 @@ pub type RunQueue {
   line: Heap<Place> = Heap(),
   tickets: Int = 0,
 }
+  claim is_heap(@line.items(), is_ahead)
+  claim every place in @line.items() {
+    place.receiver < @members.size and place.priority == @members[place.receiver].priority
+  }
+  // A receiver has one place in the line while it has some of its turn left, and otherwise none.
+  claim every id, member in @members {
+    @line.items().count(place => place.receiver == id) == Int(member.turn_left > 0)
+  }
+  claim every method { @priorities() == old @priorities() }
+
+pub spec fn RunQueue.priorities(self) -> [Int] { @members.map(member => member.priority) }
+
+// Whether this receiver is in the line.
+pub spec fn RunQueue.has(self, id: Int) -> Bool {
+  0 <= id < @members.size and @members[id].turn_left > 0
+}
 
 // Receivers are numbered by their positions in `priorities`.
 pub fn RunQueue.new(priorities: [Int], slice: Positive) -> RunQueue {
+  claim result.priorities() == priorities
+
   RunQueue { slice, members: priorities.map(priority => Member { priority }) }
 }
 
 // Returns the receiver that should run.
-pub fn RunQueue.first(self) -> Size? { @line.peek()?.receiver }
+pub fn RunQueue.first(self) -> Size? {
+  claim if result is some(id) { @has(id) }
+
+  // Nobody in the line has a higher priority, and it's none only if the line is empty.
+  claim every other, priority in @priorities() {
+    if @has(other) { result is some(id) and priority <= @priorities()[id] }
+  }
+
+  proof heap_root_is_minimum(@line.items(), is_ahead)
+  @line.peek()?.receiver
+}
 
 pub fn RunQueue.turn_left(self, receiver: Size) -> Ticks { @members[receiver].turn_left }
 
 // Puts a receiver behind its equals with a whole slice, unless it's already in the line.
 pub fn RunQueue.join(edit self, receiver: Size) {
+  claim every id in 0..@members.size { @has(id) == (id == receiver or (old self).has(id)) }
+
   edit member = @members[receiver]
   if member.turn_left > 0 { return }
 
@@ -41,6 +70,10 @@ pub fn RunQueue.join(edit self, receiver: Size) {
 // Takes ticks out of the first receiver's turn. It leaves the line if it has no more work, and goes
 // to the back if its turn is over.
 pub fn RunQueue.spend(edit self, ticks: Ticks, has_work: Bool) {
+  claim every id in 0..@members.size {
+    @has(id) == if (old self).first() == id { has_work } else { (old self).has(id) }
+  }
+
   receiver = @first() else panic("only a receiver in the line runs")
   edit member = @members[receiver]
   member.turn_left = if has_work { member.turn_left - ticks } else { 0 }
