@@ -19,19 +19,31 @@ type Kernel {
   alarms: Heap<Alarm> = Heap(),
 }
 
+// Every receiver that has work is in the run queue, with the priority that the scenario gave it.
+spec fn Kernel.has_all_work_queued(self) -> Bool {
+  @run_queue.priorities() == @machine.scenario.receivers.map(plan => plan.priority)
+    and every id, receiver in @machine.receivers {
+      if receiver.has_work() { @run_queue.has(id) }
+    }
+}
+
 // Runs a scenario, and returns the machine as it is at the end.
 pub fn run(scenario: Scenario, policy: Policy) -> Machine {
   claim result.policy == policy and result.now == scenario.ticks
+  claim identical(result.scenario, scenario)
 
   var kernel = Kernel(scenario, policy)
   while kernel.advance() {
     invariant kernel.machine.now <= kernel.end
+    invariant kernel.has_all_work_queued() and identical(kernel.machine.scenario, scenario)
   }
 
   take kernel.machine
 }
 
 fn Kernel.new(scenario: Scenario, policy: Policy) -> Kernel {
+  claim result.has_all_work_queued()
+
   var kernel = Kernel {
     end: scenario.ticks,
     sort_cost: scenario.sort_cost,
@@ -41,6 +53,11 @@ fn Kernel.new(scenario: Scenario, policy: Policy) -> Kernel {
   }
 
   for id in 0..scenario.receivers.size {
+    invariant kernel.run_queue.priorities() == scenario.receivers.map(plan => plan.priority)
+    invariant every done in 0..id {
+      if kernel.machine.receivers[done].has_work() { kernel.run_queue.has(done) }
+    }
+
     kernel.set_alarm_if_asleep(id, since: 0)
     kernel.schedule_if_runnable(id)
   }
@@ -51,6 +68,8 @@ fn Kernel.new(scenario: Scenario, policy: Policy) -> Kernel {
 // Handles one event or one stretch of work, and returns false once the run is over. Sorting can put
 // the clock ahead of several events, which are then handled in the order that they were due.
 fn Kernel.advance(edit self) -> Bool {
+  proved require @has_all_work_queued()
+  claim @has_all_work_queued() and identical(@machine.scenario, old @machine.scenario)
   claim @machine.policy == old @machine.policy and @end == old @end
   claim if old @machine.now <= @end { @machine.now <= @end and (result or @machine.now == @end) }
 
@@ -83,6 +102,8 @@ fn Kernel.interrupt(edit self) {
 }
 
 fn Kernel.use_cpu(edit self, limit: Positive) {
+  proved require @has_all_work_queued()
+
   if @machine.first_in_backlog() is some(id) {
     @machine.process_backlog(limit)
     @schedule_if_runnable(id)
@@ -94,6 +115,8 @@ fn Kernel.use_cpu(edit self, limit: Positive) {
 }
 
 fn Kernel.run_receiver(edit self, id: Size, limit: Positive) {
+  proved require @has_all_work_queued() and @run_queue.first() == id
+
   work = @machine.receivers[id].next_work() else panic("a receiver in the run queue has work")
   ticks = @machine.dispatch(id, work, min(limit, @run_queue.turn_left(id)))
 

@@ -5,6 +5,7 @@ import ./scenario { Policy, Positive, Scenario, Ticks }
 import ./traffic { Arrival }
 
 pub type Machine {
+  pub readonly scenario: ProofOnly<Scenario>,
   pub readonly policy: Policy,
   pub readonly receivers: List<Receiver>,
   pub readonly now: Ticks = 0,
@@ -19,6 +20,14 @@ pub type Machine {
   claim @now == @idle_ticks + @receivers.sum(receiver => receiver.ticks_used())
   claim @now == @uncharged_ticks + @receivers.sum(receiver => receiver.charged)
   claim every receiver in @receivers { receiver.inbox.policy == @policy }
+  // Each receiver has the queue, the cost and the helper that the scenario gave it.
+  claim @receivers.size == @scenario.receivers.size
+  claim every id, plan in @scenario.receivers {
+    @receivers[id].inbox.capacity == plan.capacity
+      and @receivers[id].inbox.cost == plan.cost
+      and @receivers[id].has_helper == plan.has_helper
+  }
+  claim every method { identical(@scenario, old @scenario) }
   claim if @policy is :lazy {
     every receiver in @receivers { receiver.charged == receiver.ticks_used() }
   }
@@ -44,6 +53,7 @@ pub type Machine {
 
 pub fn Machine.new(scenario: Scenario, policy: Policy) -> Machine {
   Machine {
+    scenario: proof_only(scenario),
     policy,
     receivers: scenario.receivers.map(plan => Receiver(plan, policy)),
     backlog_capacity: scenario.backlog,
@@ -90,6 +100,12 @@ pub fn Machine.process_backlog(edit self, limit: Positive) {
 // Gives a receiver the CPU for at most `limit` ticks, and returns how many it used.
 pub fn Machine.dispatch(edit self, id: Size, work: Work, limit: Positive) -> Ticks {
   proved require id < @receivers.size and @receivers[id].next_work() == work
+
+  // No higher priority has work.
+  proved require every other, plan in @scenario.receivers {
+    if plan.priority > @scenario.receivers[id].priority { not @receivers[other].has_work() }
+  }
+
   claim @receivers[id].charged == old @receivers[id].charged + result and @now == old @now + result
   claim every other, before in old @receivers {
     other == id or identical(@receivers[other], before)
@@ -104,6 +120,8 @@ pub fn Machine.dispatch(edit self, id: Size, work: Work, limit: Positive) -> Tic
 }
 
 pub fn Machine.idle(edit self, ticks: Ticks) {
+  proved require every receiver in @receivers { not receiver.has_work() }
+
   @idle_ticks += ticks
   @uncharged_ticks += ticks
   @last_to_run = none

@@ -36,6 +36,16 @@ pub spec fn Receiver.is_waiting_for_packet(self) -> Bool {
   @task.step() is :receive and not @inbox.has_ready()
 }
 
+// Whether its task or its helper could use the CPU.
+pub spec fn Receiver.has_work(self) -> Bool {
+  can_process = @inbox.policy is :lazy and @inbox.has_raw()
+  match @task.step() {
+    :receive => @inbox.has_ready() or can_process
+    :compute(_) | :reply => true
+    :sleep(_) => @has_helper and can_process
+  }
+}
+
 // Returns how long its oldest unanswered request has waited, not counting those that were dropped.
 pub fn Receiver.longest_wait(self, now: Ticks) -> Int? {
   now - try (@task.request else @inbox.oldest())
@@ -60,6 +70,8 @@ pub fn Receiver.wake(edit self) {
 // unless there's a helper. A helper goes ahead of its task, and uses the same priority and turns.
 // It can't starve the task, because what it processes stays in the queue until the task takes it.
 pub fn Receiver.next_work(self) -> Work? {
+  claim (result is not none) == @has_work()
+
   has_postponed_work = @inbox.policy is :lazy and @inbox.has_raw()
   match @task.step() {
     :receive if @inbox.has_ready() => :receive
