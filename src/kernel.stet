@@ -1,14 +1,10 @@
 // Decides what the CPU does next. It jumps from one event to the next, so the time that a run takes
 // depends on how much happens in it and not on its ticks.
+import ./alarms { Alarms }
 import ./machine { Machine }
 import ./run_queue { RunQueue }
 import ./scenario { Policy, Positive, Scenario, Ticks }
 import ./traffic { Traffic }
-
-// The end of a task's sleep.
-type Alarm { time: Ticks, receiver: Size }
-
-fn is_earlier(a: Alarm, b: Alarm) -> Bool { (a.time, a.receiver) < (b.time, b.receiver) }
 
 type Kernel {
   end: Ticks,
@@ -16,7 +12,28 @@ type Kernel {
   machine: Machine,
   traffic: Traffic,
   run_queue: RunQueue,
-  alarms: Heap<Alarm> = Heap(),
+  alarms: Alarms = Alarms(),
+}
+
+// What holds between one event and the next.
+spec fn Kernel.is_consistent(self) -> Bool {
+  @end == @machine.scenario.ticks
+    and @has_all_work_queued()
+    and every id: Size { @has_right_alarm(id) }
+}
+
+// Whether nothing is due before this time, not even the end of the run.
+spec fn Kernel.is_quiet_until(self, time: Int) -> Bool {
+  time <= @end and every receiver in @machine.receivers { not receiver.wakes_before(time) }
+}
+
+// A receiver has an alarm just if it's in a sleep that ends within the run, and it's for that time.
+spec fn Kernel.has_right_alarm(self, id: Size) -> Bool {
+  if @machine.receivers.get(id) is some(receiver) and receiver.wakes_before(@end) {
+    @alarms.times.get(id) is some(time) and time == receiver.wake_time()
+  } else {
+    not @alarms.times.has(id)
+  }
 }
 
 // Every receiver that has work is in the run queue, with the priority that the scenario gave it.
@@ -35,14 +52,14 @@ pub fn run(scenario: Scenario, policy: Policy) -> Machine {
   var kernel = Kernel(scenario, policy)
   while kernel.advance() {
     invariant kernel.machine.now <= kernel.end
-    invariant kernel.has_all_work_queued() and identical(kernel.machine.scenario, scenario)
+    invariant kernel.is_consistent() and identical(kernel.machine.scenario, scenario)
   }
 
   take kernel.machine
 }
 
 fn Kernel.new(scenario: Scenario, policy: Policy) -> Kernel {
-  claim result.has_all_work_queued()
+  claim result.is_consistent()
 
   var kernel = Kernel {
     end: scenario.ticks,
@@ -54,6 +71,10 @@ fn Kernel.new(scenario: Scenario, policy: Policy) -> Kernel {
 
   for id in 0..scenario.receivers.size {
     invariant kernel.run_queue.priorities() == scenario.receivers.map(plan => plan.priority)
+    invariant every other: Size {
+      if other < id { kernel.has_right_alarm(other) } else { not kernel.alarms.times.has(other) }
+    }
+
     invariant every done in 0..id {
       if kernel.machine.receivers[done].has_work() { kernel.run_queue.has(done) }
     }
@@ -68,12 +89,12 @@ fn Kernel.new(scenario: Scenario, policy: Policy) -> Kernel {
 // Handles one event or one stretch of work, and returns false once the run is over. Sorting can put
 // the clock ahead of several events, which are then handled in the order that they were due.
 fn Kernel.advance(edit self) -> Bool {
-  proved require @has_all_work_queued()
-  claim @has_all_work_queued() and identical(@machine.scenario, old @machine.scenario)
+  proved require @is_consistent()
+  claim @is_consistent() and identical(@machine.scenario, old @machine.scenario)
   claim @machine.policy == old @machine.policy and @end == old @end
   claim if old @machine.now <= @end { @machine.now <= @end and (result or @machine.now == @end) }
 
-  next_alarm = @alarms.peek()?.time else @end
+  next_alarm = @alarms.next_time() else @end
   next_event = min(min(next_alarm, @traffic.next_time()), @end)  // The end is an event too.
   if next_event > @machine.now {
     @use_cpu(limit: next_event - @machine.now)
@@ -89,20 +110,28 @@ fn Kernel.advance(edit self) -> Bool {
 }
 
 fn Kernel.ring_alarm(edit self) {
-  alarm = @alarms.pop(is_earlier) else panic("an alarm is due")
+  proved require @is_consistent()
+  proved require @alarms.next_time() is some(time) and time <= @machine.now
+  claim @is_consistent()
+
+  alarm = @alarms.ring()
   @machine.wake(alarm.receiver)
   @set_alarm_if_asleep(alarm.receiver, since: alarm.time)
   @schedule_if_runnable(alarm.receiver)
 }
 
 fn Kernel.interrupt(edit self) {
+  proved require @is_consistent()
+  claim @is_consistent()
+
   arrival = @traffic.next() else panic("an arrival is due")
   @machine.sort(arrival, ticks: min(@sort_cost, @end - @machine.now))
   @schedule_if_runnable(arrival.receiver)
 }
 
 fn Kernel.use_cpu(edit self, limit: Positive) {
-  proved require @has_all_work_queued()
+  proved require @is_consistent() and @is_quiet_until(@machine.now + limit)
+  claim @is_consistent()
 
   if @machine.first_in_backlog() is some(id) {
     @machine.process_backlog(limit)
@@ -115,7 +144,9 @@ fn Kernel.use_cpu(edit self, limit: Positive) {
 }
 
 fn Kernel.run_receiver(edit self, id: Size, limit: Positive) {
-  proved require @has_all_work_queued() and @run_queue.first() == id
+  proved require @is_consistent() and @is_quiet_until(@machine.now + limit)
+  proved require @run_queue.first() == id
+  claim @is_consistent()
 
   work = @machine.receivers[id].next_work() else panic("a receiver in the run queue has work")
   ticks = @machine.dispatch(id, work, min(limit, @run_queue.turn_left(id)))
@@ -131,7 +162,9 @@ fn Kernel.schedule_if_runnable(edit self, id: Size) {
 
 // A sleep that outlasts the run needs no alarm.
 fn Kernel.set_alarm_if_asleep(edit self, id: Size, since: Ticks) {
+  proved require not @alarms.times.has(id)
+
   if @machine.receivers[id].task.step() is :sleep(length) and since + length < @end {
-    @alarms.push(Alarm { time: since + length, receiver: id }, is_earlier)
+    @alarms.set(id, since + length)
   }
 }

@@ -51,6 +51,11 @@ pub type Machine {
     }
   }
 
+// Whether a receiver neither has work nor gets any, from now until just before this time.
+pub spec fn Machine.has_no_work_until(self, id: Int, time: Int) -> Bool {
+  not @receivers[id].has_work() and not @receivers[id].wakes_before(time)
+}
+
 pub fn Machine.new(scenario: Scenario, policy: Policy) -> Machine {
   Machine {
     scenario: proof_only(scenario),
@@ -101,9 +106,9 @@ pub fn Machine.process_backlog(edit self, limit: Positive) {
 pub fn Machine.dispatch(edit self, id: Size, work: Work, limit: Positive) -> Ticks {
   proved require id < @receivers.size and @receivers[id].next_work() == work
 
-  // No higher priority has work.
+  // No higher priority has work in any of those ticks.
   proved require every other, plan in @scenario.receivers {
-    if plan.priority > @scenario.receivers[id].priority { not @receivers[other].has_work() }
+    if plan.priority > @scenario.receivers[id].priority { @has_no_work_until(other, @now + limit) }
   }
 
   claim @receivers[id].charged == old @receivers[id].charged + result and @now == old @now + result
@@ -120,7 +125,7 @@ pub fn Machine.dispatch(edit self, id: Size, work: Work, limit: Positive) -> Tic
 }
 
 pub fn Machine.idle(edit self, ticks: Ticks) {
-  proved require every receiver in @receivers { not receiver.has_work() }
+  proved require every id in 0..@receivers.size { @has_no_work_until(id, @now + ticks) }
 
   @idle_ticks += ticks
   @uncharged_ticks += ticks
@@ -128,4 +133,10 @@ pub fn Machine.idle(edit self, ticks: Ticks) {
   @now += ticks
 }
 
-pub fn Machine.wake(edit self, id: Size) { @receivers[id].wake() }
+pub fn Machine.wake(edit self, id: Size) {
+  // No sleep is cut short.
+  proved require id < @receivers.size
+    and @receivers[id].wakes_before(min(@now + 1, @scenario.ticks))
+
+  @receivers[id].wake()
+}

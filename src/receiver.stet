@@ -1,6 +1,6 @@
 // A task together with its inbox, and the ticks that went into serving it.
 import ./inbox { Inbox }
-import ./scenario { Policy, Positive, ReceiverPlan, Ticks }
+import ./scenario { Policy, Positive, ReceiverPlan, Ticks, max_number }
 import ./task { Task }
 
 // What a receiver does with its turn on the CPU. `help` is processing that its helper does.
@@ -15,6 +15,8 @@ pub type Receiver {
   pub readonly helper_ticks: Int = 0,  // The part of the processing that the helper did.
   pub readonly script_ticks: Int = 0,
   pub readonly charged: Int = 0,
+  // When its task last ran or woke, which is when a sleep that it's in began.
+  active_until: ProofOnly<Int> = proof_only(0),
 }
 
 pub fn Receiver.new(plan: ReceiverPlan, policy: Policy) -> Receiver {
@@ -46,6 +48,15 @@ pub spec fn Receiver.has_work(self) -> Bool {
   }
 }
 
+// Whether its task is in a sleep that ends before this time.
+pub spec fn Receiver.wakes_before(self, time: Int) -> Bool {
+  @task.step() is :sleep(_) and @wake_time() < time
+}
+
+pub spec fn Receiver.wake_time(self) -> Int {
+  @active_until + if @task.step() is :sleep(length) { length } else { 0 }
+}
+
 // Returns how long its oldest unanswered request has waited, not counting those that were dropped.
 pub fn Receiver.longest_wait(self, now: Ticks) -> Int? {
   now - try (@task.request else @inbox.oldest())
@@ -62,7 +73,9 @@ pub fn Receiver.admit(edit self, arrived_at: Ticks, ticks: Ticks, is_backlog_ful
 
 pub fn Receiver.wake(edit self) {
   require @task.step() is :sleep(_)
+  proved require @wakes_before(max_number)
 
+  @active_until = proof_only(@wake_time())
   @task.finish_step()
 }
 
@@ -101,6 +114,7 @@ pub fn Receiver.perform(edit self, work: Work, now: Ticks, limit: Positive) -> T
   }
 
   @script_ticks += ticks
+  @active_until = proof_only(now + ticks)
   ticks
 }
 
