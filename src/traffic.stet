@@ -2,29 +2,90 @@
 // knows nothing of the kernel, so both kernels get the same packets.
 import random
 import ./scenario { Flow, Scenario, Ticks }
+import ./sent { packets_from, packets_in_flows, packets_sent, seeds_after }
 
 pub data Arrival { time: Ticks, receiver: Size }
 
-type Source { flow: Flow, receiver: Size, rng: random.Rng }
+type Source { flow: Flow, receiver: Size, rng: random.Rng, next_time: ProofOnly<Int> }
+
+// Counts the packets that these sources have yet to send to a receiver before this time.
+spec fn packets_left(sources: [Source], id: Size, before: Int) -> Int {
+  sources.sum(source => source.packets_left(id, before))
+}
+
+spec fn Source.packets_left(self, id: Size, before: Int) -> Int {
+  if @receiver == id { packets_from(@next_time, @flow, @rng, before) } else { 0 }
+}
+
+// Each source has one entry, for its next packet, unless that's too late to arrive.
+spec fn are_due(entries: [Due], sources: [Source], end: Ticks) -> Bool {
+  (every due in entries {
+    due.source < sources.size and due.time == sources[due.source].next_time
+  })
+    and every at, source in sources {
+      entries.count(due => due.source == at) == Int(source.next_time < min(source.flow.until, end))
+    }
+}
 
 // A source's next packet. Sources are numbered in the scenario's order, which breaks ties.
 type Due { time: Ticks, source: Size }
 
 fn is_earlier(a: Due, b: Due) -> Bool { (a.time, a.source) < (b.time, b.source) }
 
-pub type Traffic { sources: List<Source>, due: Heap<Due>, end: Ticks }
+pub type Traffic { sources: List<Source>, due: Heap<Due>, pub readonly end: Ticks }
+  claim is_heap(@due.items(), is_earlier) and are_due(@due.items(), @sources, @end)
+
+pub spec fn Traffic.packets_left(self, id: Size, before: Int) -> Int {
+  packets_left(@sources, id, before)
+}
 
 pub fn Traffic.new(scenario: Scenario) -> Traffic {
+  claim result.end == scenario.ticks
+  claim every id: Size {
+    every time: Int {
+      result.packets_left(id, time) == packets_sent(scenario, id, time)
+    }
+  }
+
   var sources = List<Source>(), due = List<Due>()
   for receiver, plan in scenario.receivers {
+    invariant are_due(due, sources, scenario.ticks)
+    invariant every id: Size {
+      every time: Int {
+        packets_left(sources, id, time)
+          == if id < receiver { packets_sent(scenario, id, time) } else { 0 }
+      }
+    }
+
     // Each flow has its own generator, so changing one receiver's traffic leaves the others' alone.
     var seeds = random.stream(scenario.seed, receiver)
-    for flow in plan.flows {
+    spec first_seeds = seeds
+    spec earlier = sources
+    for at, flow in plan.flows {
+      invariant are_due(due, sources, scenario.ticks)
+      invariant identical(seeds, seeds_after(first_seeds, at))
+      invariant every id: Size {
+        every time: Int {
+          packets_left(sources, id, time)
+            == packets_left(earlier, id, time)
+              + if id == receiver {
+                packets_in_flows(plan.flows[..at], first_seeds, time)
+              } else {
+                0
+              }
+        }
+      }
+
       if flow.from < min(flow.until, scenario.ticks) {
         due.push(Due { time: flow.from, source: sources.size })
       }
 
-      sources.push(Source { flow, receiver, rng: random.new(seeds.next()) })
+      sources.push(Source {
+        flow,
+        receiver,
+        rng: random.new(seeds.next()),
+        next_time: proof_only(flow.from),
+      })
     }
   }
 
@@ -32,13 +93,36 @@ pub fn Traffic.new(scenario: Scenario) -> Traffic {
 }
 
 // Returns the time of the next arrival, or the end of the run if there are no more.
-pub fn Traffic.next_time(self) -> Ticks { @due.peek()?.time else @end }
+pub fn Traffic.next_time(self) -> Ticks {
+  claim result <= @end
+  claim every id: Size {
+    every time: Int {
+      if time <= result { @packets_left(id, time) == 0 }
+    }
+  }
+
+  proof heap_root_is_minimum(@due.items(), is_earlier)
+  @due.peek()?.time else @end
+}
 
 pub Traffic is Iterator {
   fn next(edit self) -> Arrival? {
+    claim @end == old @end
+    claim (result is none) == (old @next_time() == @end)
+    claim if result is some(arrival) {
+      arrival.time == old @next_time() and every id: Size {
+        every time: Int {
+          @packets_left(id, time)
+            == (old self).packets_left(id, time)
+              - Int(id == arrival.receiver and arrival.time < time)
+        }
+      }
+    }
+
     due = copy try @due.peek()
     edit source = @sources[due.source]
     following = due.time + source.draw_gap()
+    source.next_time = proof_only(following)
     if following < min(source.flow.until, @end) {
       @due.replace_first(Due { ..due, time: following }, is_earlier)
     } else {
