@@ -4,6 +4,7 @@ import ./alarms { Alarms }
 import ./machine { Machine }
 import ./run_queue { RunQueue }
 import ./scenario { Policy, Positive, Scenario, Ticks }
+import ./sent { packets_sent }
 import ./traffic { Traffic }
 
 type Kernel {
@@ -17,14 +18,26 @@ type Kernel {
 
 // What holds between one event and the next.
 spec fn Kernel.is_consistent(self) -> Bool {
-  @end == @machine.scenario.ticks
+  @end == @machine.scenario.ticks == @traffic.end
+    and @sort_cost == @machine.scenario.sort_cost
+    and (every id: Size {
+      every time: Int { @has_every_packet(id, time) }
+    })
     and @has_all_work_queued()
     and every id: Size { @has_right_alarm(id) }
 }
 
-// Whether nothing is due before this time, not even the end of the run.
-spec fn Kernel.is_quiet_until(self, time: Int) -> Bool {
-  time <= @end and every receiver in @machine.receivers { not receiver.wakes_before(time) }
+// Each packet of the scenario has reached its inbox or is still to come. Those that have reached it
+// are the earliest, and were due by now.
+spec fn Kernel.has_every_packet(self, id: Size, time: Int) -> Bool {
+  receiver = @machine.receivers.get(id) else return @traffic.packets_left(id, time) == 0
+  sent = packets_sent(@machine.scenario, id, time)
+  known = receiver.inbox.arrived + @traffic.packets_left(id, time)
+  if time > min(@machine.now, @traffic.next_time()) or time >= @end {
+    sent == known
+  } else {
+    sent <= known
+  }
 }
 
 // A receiver has an alarm just if it's in a sleep that ends within the run, and it's for that time.
@@ -48,6 +61,11 @@ spec fn Kernel.has_all_work_queued(self) -> Bool {
 pub fn run(scenario: Scenario, policy: Policy) -> Machine {
   claim result.policy == policy and result.now == scenario.ticks
   claim identical(result.scenario, scenario)
+
+  // Whichever the kernel, each inbox has had just as many arrivals as the scenario sent to it.
+  claim every id, receiver in result.receivers {
+    receiver.inbox.arrived == packets_sent(scenario, id, before: scenario.ticks)
+  }
 
   var kernel = Kernel(scenario, policy)
   while kernel.advance() {
@@ -75,6 +93,7 @@ fn Kernel.new(scenario: Scenario, policy: Policy) -> Kernel {
       if other < id { kernel.has_right_alarm(other) } else { not kernel.alarms.times.has(other) }
     }
 
+    invariant every receiver in kernel.machine.receivers { receiver.inbox.arrived == 0 }
     invariant every done in 0..id {
       if kernel.machine.receivers[done].has_work() { kernel.run_queue.has(done) }
     }
@@ -91,6 +110,7 @@ fn Kernel.new(scenario: Scenario, policy: Policy) -> Kernel {
 fn Kernel.advance(edit self) -> Bool {
   proved require @is_consistent()
   claim @is_consistent() and identical(@machine.scenario, old @machine.scenario)
+  claim result or @traffic.next_time() == @end
   claim @machine.policy == old @machine.policy and @end == old @end
   claim if old @machine.now <= @end { @machine.now <= @end and (result or @machine.now == @end) }
 
@@ -121,16 +141,19 @@ fn Kernel.ring_alarm(edit self) {
 }
 
 fn Kernel.interrupt(edit self) {
-  proved require @is_consistent()
+  proved require @is_consistent() and @traffic.next_time() <= @machine.now
   claim @is_consistent()
 
+  spec earlier = self
   arrival = @traffic.next() else panic("an arrival is due")
+  prove earlier.has_every_packet(arrival.receiver, arrival.time + 1)
+  prove @traffic.packets_left(arrival.receiver, arrival.time + 1) >= 0
   @machine.sort(arrival, ticks: min(@sort_cost, @end - @machine.now))
   @schedule_if_runnable(arrival.receiver)
 }
 
 fn Kernel.use_cpu(edit self, limit: Positive) {
-  proved require @is_consistent() and @is_quiet_until(@machine.now + limit)
+  proved require @is_consistent() and @machine.is_quiet_until(@machine.now + limit)
   claim @is_consistent()
 
   if @machine.first_in_backlog() is some(id) {
@@ -144,7 +167,7 @@ fn Kernel.use_cpu(edit self, limit: Positive) {
 }
 
 fn Kernel.run_receiver(edit self, id: Size, limit: Positive) {
-  proved require @is_consistent() and @is_quiet_until(@machine.now + limit)
+  proved require @is_consistent() and @machine.is_quiet_until(@machine.now + limit)
   proved require @run_queue.first() == id
   claim @is_consistent()
 

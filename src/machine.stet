@@ -2,6 +2,7 @@
 // whom its ticks served and who pays for them.
 import ./receiver { Receiver, Work }
 import ./scenario { Policy, Positive, Scenario, Ticks }
+import ./sent { packets_sent }
 import ./traffic { Arrival }
 
 pub type Machine {
@@ -31,6 +32,13 @@ pub type Machine {
   claim if @policy is :lazy {
     every receiver in @receivers { receiver.charged == receiver.ticks_used() }
   }
+  // Only sorting an arrival adds to an inbox, or to a receiver's ticks of sorting.
+  claim every method except [sort] {
+    every id, before in old @receivers {
+      @receivers[id].inbox.arrived == before.inbox.arrived
+        and @receivers[id].sorting_ticks == before.sorting_ticks
+    }
+  }
   // The lazy kernel spends ticks on a receiver's processing and script only by giving it the CPU.
   claim every method except [dispatch] {
     if @policy is :lazy {
@@ -51,9 +59,23 @@ pub type Machine {
     }
   }
 
-// Whether a receiver neither has work nor gets any, from now until just before this time.
-pub spec fn Machine.has_no_work_until(self, id: Int, time: Int) -> Bool {
-  not @receivers[id].has_work() and not @receivers[id].wakes_before(time)
+// Whether the run lasts until this time, and every packet and end of a sleep that's due before it
+// has been handled. Until then, a receiver that has no work gets none from either.
+pub spec fn Machine.is_quiet_until(self, time: Int) -> Bool {
+  time <= @scenario.ticks and every id, receiver in @receivers {
+    not receiver.wakes_before(time) and every tick in @now..time {
+      receiver.inbox.arrived == packets_sent(@scenario, id, before: tick + 1)
+    }
+  }
+}
+
+// Whether this is its receiver's next packet, with the time that the scenario gives it, and is due.
+pub spec fn Machine.is_next_packet(self, arrival: Arrival) -> Bool {
+  receiver = @receivers.get(arrival.receiver) else return false
+  arrival.time <= @now
+    and packets_sent(@scenario, arrival.receiver, before: arrival.time)
+      <= receiver.inbox.arrived
+      < packets_sent(@scenario, arrival.receiver, before: arrival.time + 1)
 }
 
 pub fn Machine.new(scenario: Scenario, policy: Policy) -> Machine {
@@ -67,6 +89,18 @@ pub fn Machine.new(scenario: Scenario, policy: Policy) -> Machine {
 
 // The interrupt handler, which takes `ticks` to sort an arrival into a queue.
 pub fn Machine.sort(edit self, arrival: Arrival, ticks: Ticks) {
+  proved require @is_next_packet(arrival)
+  proved require ticks == min(@scenario.sort_cost, @scenario.ticks - @now)
+
+  // It reaches its own receiver's inbox, and no other.
+  claim every id, before in old @receivers {
+    @receivers[id].inbox.arrived == before.inbox.arrived + Int(id == arrival.receiver)
+  }
+
+  claim @receivers[arrival.receiver].sorting_ticks
+      == old @receivers[arrival.receiver].sorting_ticks + ticks
+    and @now == old @now + ticks
+
   // In the lazy kernel, an arrival is dropped exactly if its own receiver's queue is full, and it
   // changes nothing for anyone else.
   claim if @policy is :lazy {
@@ -94,6 +128,7 @@ pub fn Machine.first_in_backlog(self) -> Size? { try @backlog.first() }
 // Works on that packet for at most `limit` ticks, at the expense of whoever was interrupted.
 pub fn Machine.process_backlog(edit self, limit: Positive) {
   require @policy is :eager, not @backlog.is_empty()
+  proved require @is_quiet_until(@now + limit)
 
   edit receiver = @receivers[@backlog[0]]
   if receiver.inbox.work_left() <= limit { @backlog.pop_front() }
@@ -106,9 +141,10 @@ pub fn Machine.process_backlog(edit self, limit: Positive) {
 pub fn Machine.dispatch(edit self, id: Size, work: Work, limit: Positive) -> Ticks {
   proved require id < @receivers.size and @receivers[id].next_work() == work
 
-  // No higher priority has work in any of those ticks.
+  // No higher priority has work now, or gets any during those ticks.
+  proved require @is_quiet_until(@now + limit)
   proved require every other, plan in @scenario.receivers {
-    if plan.priority > @scenario.receivers[id].priority { @has_no_work_until(other, @now + limit) }
+    if plan.priority > @scenario.receivers[id].priority { not @receivers[other].has_work() }
   }
 
   claim @receivers[id].charged == old @receivers[id].charged + result and @now == old @now + result
@@ -125,7 +161,8 @@ pub fn Machine.dispatch(edit self, id: Size, work: Work, limit: Positive) -> Tic
 }
 
 pub fn Machine.idle(edit self, ticks: Ticks) {
-  proved require every id in 0..@receivers.size { @has_no_work_until(id, @now + ticks) }
+  proved require @is_quiet_until(@now + ticks)
+  proved require every receiver in @receivers { not receiver.has_work() }
 
   @idle_ticks += ticks
   @uncharged_ticks += ticks

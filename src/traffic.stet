@@ -107,7 +107,7 @@ pub fn Traffic.next_time(self) -> Ticks {
 
 pub Traffic is Iterator {
   fn next(edit self) -> Arrival? {
-    claim @end == old @end
+    claim @end == old @end and @next_time() >= old @next_time()
     claim (result is none) == (old @next_time() == @end)
     claim if result is some(arrival) {
       arrival.time == old @next_time() and every id: Size {
