@@ -48,6 +48,15 @@ pub type Machine {
       }
     }
   }
+  // While a receiver has work, the lazy kernel gives no tick to a lower priority's processing,
+  // helper or script.
+  claim every method {
+    every id, before in old @receivers {
+      if @policy is :lazy and @receivers[id].own_ticks() != before.own_ticks() {
+        (old self).is_quiet_until(@now) and not (old self).is_outranked(id)
+      }
+    }
+  }
   // Its processing waits until the task asks for a packet, unless the receiver has a helper.
   claim every method {
     if @policy is :lazy {
@@ -66,6 +75,13 @@ pub spec fn Machine.is_quiet_until(self, time: Int) -> Bool {
     not receiver.wakes_before(time) and every tick in @now..time {
       receiver.inbox.arrived == packets_sent(@scenario, id, before: tick + 1)
     }
+  }
+}
+
+// Whether a receiver with a higher priority than this one has work.
+pub spec fn Machine.is_outranked(self, id: Size) -> Bool {
+  any other, plan in @scenario.receivers {
+    plan.priority > @scenario.receivers[id].priority and @receivers[other].has_work()
   }
 }
 
@@ -140,13 +156,9 @@ pub fn Machine.process_backlog(edit self, limit: Positive) {
 // Gives a receiver the CPU for at most `limit` ticks, and returns how many it used.
 pub fn Machine.dispatch(edit self, id: Size, work: Work, limit: Positive) -> Ticks {
   proved require id < @receivers.size and @receivers[id].next_work() == work
+  proved require @is_quiet_until(@now + limit) and not @is_outranked(id)
 
-  // No higher priority has work now, or gets any during those ticks.
-  proved require @is_quiet_until(@now + limit)
-  proved require every other, plan in @scenario.receivers {
-    if plan.priority > @scenario.receivers[id].priority { not @receivers[other].has_work() }
-  }
-
+  claim result <= limit
   claim @receivers[id].charged == old @receivers[id].charged + result and @now == old @now + result
   claim every other, before in old @receivers {
     other == id or identical(@receivers[other], before)

@@ -33,6 +33,9 @@ pub spec fn Receiver.ticks_used(self) -> Int {
   @sorting_ticks + @inbox.processing_ticks + @script_ticks
 }
 
+// Returns the ticks of its processing, its helper's included, and of its script.
+pub spec fn Receiver.own_ticks(self) -> Int { @inbox.processing_ticks + @script_ticks }
+
 // Whether its task has asked for a packet, and has no processed one to take.
 pub spec fn Receiver.is_waiting_for_packet(self) -> Bool {
   @task.step() is :receive and not @inbox.has_ready()
@@ -84,6 +87,11 @@ pub fn Receiver.wake(edit self) {
 // It can't starve the task, because what it processes stays in the queue until the task takes it.
 pub fn Receiver.next_work(self) -> Work? {
   claim (result is not none) == @has_work()
+
+  // The lazy kernel never overlooks a task that waits for a packet while its inbox holds one.
+  claim if @inbox.policy is :lazy and @task.step() is :receive {
+    (result is not none) == (@inbox.arrived > @inbox.delivered + @inbox.dropped)
+  }
 
   has_postponed_work = @inbox.policy is :lazy and @inbox.has_raw()
   match @task.step() {
