@@ -32,11 +32,13 @@ pub type Machine {
   claim if @policy is :lazy {
     every receiver in @receivers { receiver.charged == receiver.ticks_used() }
   }
-  // Only sorting an arrival adds to an inbox, or to a receiver's ticks of sorting.
+  // Only sorting an arrival adds to an inbox, or to a receiver's ticks of sorting. It's also the
+  // only time that the lazy kernel drops a packet.
   claim every method except [sort] {
     every id, before in old @receivers {
       @receivers[id].inbox.arrived == before.inbox.arrived
         and @receivers[id].sorting_ticks == before.sorting_ticks
+        and (@policy is :eager or @receivers[id].inbox.dropped == before.inbox.dropped)
     }
   }
   // The lazy kernel spends ticks on a receiver's processing and script only by giving it the CPU.

@@ -18,6 +18,9 @@ pub type Receiver {
   // When its task last ran or woke, which is when a sleep that it's in began.
   active_until: ProofOnly<Int> = proof_only(0),
 }
+  // Each delivered packet is a request that the task has completed, or the one that it's working
+  // on.
+  claim @inbox.delivered == @task.completed + Int(@task.request is not none)
 
 pub fn Receiver.new(plan: ReceiverPlan, policy: Policy) -> Receiver {
   Receiver {

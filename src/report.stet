@@ -14,6 +14,11 @@ const packet_headings: Row = ["arrived", "delivered", "dropped", "queued", "proc
 const tick_headings: Row = ["sort", "process", "help", "script", "used", "charged"]
 
 pub fn compare(lazy: Machine, eager: Machine) -> Text {
+  // The comparison is fair: each kernel has run the same scenario to its end.
+  proved require lazy.policy is :lazy and eager.policy is :eager
+  proved require identical(lazy.scenario, eager.scenario)
+  proved require lazy.now == eager.now == lazy.scenario.ticks
+
   requests =
     rows("REQUESTS", request_headings, lazy, eager, each => request_figures(each, lazy.now))
   packets = rows("PACKETS", packet_headings, lazy, eager, packet_figures)
