@@ -1,3 +1,5 @@
+import ./traffic { Traffic }
+
 const full = """
   # Every kind of line.
   ticks 5_000
@@ -45,6 +47,28 @@ test "every setting is read" {
   expect parse("\u{feff}" + full.replace("\n", "\r\n").replace(" ", "\t")) == parse(full)
 }
 
+test "what isn't set has the default that README.md gives" {
+  plan = ReceiverPlan {
+    name: "a",
+    priority: 0,
+    capacity: 16,
+    cost: 10,
+    deadline: none,
+    has_helper: false,
+    script: [:receive, :reply],
+    flows: [],
+  }
+
+  expect parse("receiver a") == Scenario {
+    ticks: 1_000_000,
+    sort_cost: 1,
+    slice: 100,
+    backlog: 64,
+    seed: 0,
+    receivers: [plan],
+  }
+}
+
 test "traffic can be listed, or bounded at either end" {
   scenario = parse("receiver a\ntraffic at 9 2 2\ntraffic every 1 from 5\ntraffic every 1 until 6")
   expect scenario.receivers[0].flows == [
@@ -54,6 +78,15 @@ test "traffic can be listed, or bounded at either end" {
     Flow { from: 5, until: max_number, min_gap: 1, max_gap: 1 },
     Flow { from: 0, until: 6, min_gap: 1, max_gap: 1 },
   ]
+}
+
+test "a listed time sends one packet even in the longest run, and an empty period sends none" {
+  last = max_number - 1
+  text = "ticks {max_number}\nreceiver a\ntraffic at {last} 0\ntraffic every 1 from 5 until 5"
+  var traffic = Traffic(parse(text))
+  expect traffic.next()?.time == 0
+  expect traffic.next()?.time == last
+  expect traffic.next() is none
 }
 
 test "a mistake in the machine's settings is named, with its line" {

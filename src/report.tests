@@ -4,6 +4,9 @@ import ./parse
 import ./samples
 import ./scenario { Policy, Scenario }
 
+const wildfire: [u8] = embed "../examples/wildfire.txt"
+const readme: [u8] = embed "../README.md"
+
 // A figure's heading, and its value, which is none for a dash.
 type Figure = (Text, Int?)
 
@@ -69,4 +72,11 @@ test "each of the model's figures is printed in its own row, under its own headi
     expect printed(report, "(idle)", policy).filter(figure => figure.1 is not none)
       == [("used", outcome.idle_ticks), ("charged", outcome.uncharged_ticks)]
   }
+}
+
+test "the wildfire example always gives the report that README.md shows" {
+  lines = report_of(parse.parse(wildfire.utf8_lossy()))
+    .lines()
+    .map(line => if line.is_empty() { "" } else { "    {line}" })
+  expect lines.size == 25 and readme.contains(lines.join("\n"))
 }

@@ -30,5 +30,10 @@ expect_text err 'line 2: expected a whole number'
 expect_exit 2 "$PROGRAM" missing
 expect_text err 'no such file or folder'
 
+if [ -w /dev/full ]; then
+  expect_exit 3 sh -c '"$PROGRAM" one > /dev/full'
+  expect_text err 'output was lost'
+fi
+
 expect_exit 0 "$PROGRAM" --help
 expect_text out usage
