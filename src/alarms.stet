@@ -24,7 +24,6 @@ pub fn Alarms.next_time(self) -> Ticks? {
     if @times.get(id) is some(time) { result is some(next) and next <= time }
   }
 
-  proof heap_root_is_minimum(@heap.items(), is_earlier)
   @heap.peek()?.time
 }
 

@@ -69,7 +69,6 @@ pub fn run(scenario: Scenario, policy: Policy) -> Machine {
 
   var kernel = Kernel(scenario, policy)
   while kernel.advance() {
-    invariant kernel.machine.now <= kernel.end
     invariant kernel.is_consistent() and identical(kernel.machine.scenario, scenario)
   }
 

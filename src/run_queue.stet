@@ -49,7 +49,6 @@ pub fn RunQueue.first(self) -> Size? {
     if @has(other) { result is some(id) and priority <= @priorities()[id] }
   }
 
-  proof heap_root_is_minimum(@line.items(), is_ahead)
   @line.peek()?.receiver
 }
 

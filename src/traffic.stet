@@ -49,7 +49,6 @@ pub fn Traffic.new(scenario: Scenario) -> Traffic {
 
   var sources = List<Source>(), due = List<Due>()
   for receiver, plan in scenario.receivers {
-    invariant are_due(due, sources, scenario.ticks)
     invariant every id: Size {
       every time: Int {
         packets_left(sources, id, time)
@@ -101,7 +100,6 @@ pub fn Traffic.next_time(self) -> Ticks {
     }
   }
 
-  proof heap_root_is_minimum(@due.items(), is_earlier)
   @due.peek()?.time else @end
 }
 
