@@ -28,7 +28,8 @@ spec fn Kernel.is_consistent(self) -> Bool {
 }
 
 // Each packet of the scenario has reached its inbox or is still to come. Those that have reached it
-// are the earliest, and were due by now.
+// are the earliest, and were due by now. So of the packets that are sent before `time`, none is
+// missing, and none is extra if `time` is after the latest arrival.
 spec fn Kernel.has_every_packet(self, id: Size, time: Int) -> Bool {
   receiver = @machine.receivers.get(id) else return @traffic.packets_left(id, time) == 0
   sent = packets_sent(@machine.scenario, id, time)
@@ -145,8 +146,11 @@ fn Kernel.interrupt(edit self) {
 
   spec earlier = self
   arrival = @traffic.next() else panic("an arrival is due")
+
+  // The packet was still to come, so its inbox has had fewer than the scenario has sent by then.
   prove earlier.has_every_packet(arrival.receiver, arrival.time + 1)
   prove @traffic.packets_left(arrival.receiver, arrival.time + 1) >= 0
+
   @machine.sort(arrival, ticks: min(@sort_cost, @end - @machine.now))
   @schedule_if_runnable(arrival.receiver)
 }

@@ -1,5 +1,6 @@
 // The clock and the accounts. Time passes only through this module's methods, and each of them says
-// whom its ticks served and who pays for them.
+// whom its ticks served and who pays for them. The kernel decides who runs, and has to prove here
+// that the scenario allows it.
 import ./receiver { Receiver, Work }
 import ./scenario { Policy, Positive, Scenario, Ticks }
 import ./sent { packets_sent }

@@ -6,7 +6,20 @@ import ./sent { packets_from, packets_in_flows, packets_sent, seeds_after }
 
 pub data Arrival { time: Ticks, receiver: Size }
 
+// One flow. `next_time` is when its next packet is due, even if that's too late to arrive.
 type Source { flow: Flow, receiver: Size, rng: random.Rng, next_time: ProofOnly<Int> }
+
+// A source's next packet. Sources are numbered in the scenario's order, which breaks ties.
+type Due { time: Ticks, source: Size }
+
+fn is_earlier(a: Due, b: Due) -> Bool { (a.time, a.source) < (b.time, b.source) }
+
+pub type Traffic { sources: List<Source>, due: Heap<Due>, pub readonly end: Ticks }
+  claim is_heap(@due.items(), is_earlier) and are_due(@due.items(), @sources, @end)
+
+pub spec fn Traffic.packets_left(self, id: Size, before: Int) -> Int {
+  packets_left(@sources, id, before)
+}
 
 // Counts the packets that these sources have yet to send to a receiver before this time.
 spec fn packets_left(sources: [Source], id: Size, before: Int) -> Int {
@@ -25,18 +38,6 @@ spec fn are_due(entries: [Due], sources: [Source], end: Ticks) -> Bool {
     and every at, source in sources {
       entries.count(due => due.source == at) == Int(source.next_time < min(source.flow.until, end))
     }
-}
-
-// A source's next packet. Sources are numbered in the scenario's order, which breaks ties.
-type Due { time: Ticks, source: Size }
-
-fn is_earlier(a: Due, b: Due) -> Bool { (a.time, a.source) < (b.time, b.source) }
-
-pub type Traffic { sources: List<Source>, due: Heap<Due>, pub readonly end: Ticks }
-  claim is_heap(@due.items(), is_earlier) and are_due(@due.items(), @sources, @end)
-
-pub spec fn Traffic.packets_left(self, id: Size, before: Int) -> Int {
-  packets_left(@sources, id, before)
 }
 
 pub fn Traffic.new(scenario: Scenario) -> Traffic {
@@ -93,6 +94,7 @@ pub fn Traffic.new(scenario: Scenario) -> Traffic {
 
 // Returns the time of the next arrival, or the end of the run if there are no more.
 pub fn Traffic.next_time(self) -> Ticks {
+  // No packet is left that's due earlier.
   claim result <= @end
   claim every id: Size {
     every time: Int {
@@ -107,6 +109,8 @@ pub Traffic is Iterator {
   fn next(edit self) -> Arrival? {
     claim @end == old @end and @next_time() >= old @next_time()
     claim (result is none) == (old @next_time() == @end)
+
+    // It hands out one of the packets that were left, and keeps all the others.
     claim if result is some(arrival) {
       arrival.time == old @next_time() and every id: Size {
         every time: Int {
