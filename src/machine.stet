@@ -42,6 +42,12 @@ pub type Machine {
         and (@policy is :eager or @receivers[id].inbox.dropped == before.inbox.dropped)
     }
   }
+  // Only sorting takes the clock past a packet or the end of a sleep that hasn't been handled.
+  claim every method except [sort] { @now == old @now or (old self).is_quiet_until(@now) }
+  // The CPU is idle only while nobody has work.
+  claim every method {
+    @idle_ticks == old @idle_ticks or every receiver in old @receivers { not receiver.has_work() }
+  }
   // The lazy kernel spends ticks on a receiver's processing and script only by giving it the CPU.
   claim every method except [dispatch] {
     if @policy is :lazy {
@@ -98,6 +104,8 @@ pub spec fn Machine.is_next_packet(self, arrival: Arrival) -> Bool {
 }
 
 pub fn Machine.new(scenario: Scenario, policy: Policy) -> Machine {
+  claim result.now == 0
+
   Machine {
     scenario: proof_only(scenario),
     policy,
