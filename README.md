@@ -88,22 +88,45 @@ A run's time goes by its events (packets, steps and turns) and not its ticks. A 
 packets takes a few seconds.
 
 ## What's proved
-For every run that finishes:
-- In both kernels, each receiver's arrivals equal exactly those delivered, dropped, queued or being
-  processed.
-- In both, the ticks used add up to the length of the run, idle ones included, and so do the ticks
-  charged, with those billed to nobody.
-- The lazy kernel drops an arrival exactly when its own receiver's queue is full, and sorting it
+For every run that finishes, in both kernels:
+- Each packet that the scenario sends reaches its own receiver's inbox once, and no other packet
+  does. That covers random gaps, so both kernels get the same arrivals. From the tick that a packet
+  is sent until it's sorted, the CPU does nothing but sort.
+- Each receiver's arrivals equal exactly those delivered, dropped, queued or being processed. Each
+  delivered one is a request that its task has completed or is working on.
+- The ticks used add up to the length of the run, idle ones included, and so do the ticks charged,
+  with those billed to nobody.
+- The CPU is never idle while a task or a helper could use it.
+- The report is made from a whole run of each kernel, on the same scenario.
+
+And in the lazy kernel:
+- While a receiver has work, no tick goes to a lower priority's processing, helper or script,
+  whatever sorting costs. That holds from the very tick in which a packet or the end of a sleep
+  gives it work.
+- A receiver's packets are processed only while its task waits in `receive` with no processed packet
+  to take, unless it has a helper.
+- An arrival is dropped exactly when its own receiver's queue is full, and never later. Sorting it
   changes no other receiver's queue or bill.
-- The lazy kernel spends processing only on packets that it keeps.
-- The lazy kernel charges each receiver exactly the ticks of its own sorting, processing (its
-  helper's included) and script.
+- Processing is spent only on packets that are kept.
+- Each receiver is charged exactly the ticks of its own sorting, processing (its helper's included)
+  and script.
+
+The proofs start from the parsed scenario, and stop at the counts that the report is made from. They
+take two definitions as given: what a scenario sends (src/sent.stet, which uses Stet's `random`), and
+when a receiver has work (`has_work` and `wake_time` in src/receiver.stet). The second goes by the
+step that a task is on, and moving through the script is only tested.
 
 ## What's only tested
-- Who runs when, what helpers do, the delays, the deadlines, whom the eager kernel charges, and that
-  every packet sent is counted as an arrival. Both kernels are compared with a separate model that
-  goes one tick at a time, on 2,000 random scenarios.
+- That tasks follow their scripts, turns among equal priorities, that a helper goes ahead of its
+  task, the delays, the deadlines, and the eager kernel's backlog and whom it charges. Both kernels
+  are compared with a separate model that goes one tick at a time, on 2,000 random scenarios with
+  steady and random gaps.
 - That when sorting is free, a flood at a lower priority changes nothing for the other receivers.
-- Reading scenarios, drawing the same random traffic for both kernels, and printing the report.
+- That different `traffic` lines get different random gaps, and that changing one receiver's traffic
+  leaves the others' alone.
+- Reading scenarios and printing the report. Every figure is read back from under its heading and
+  compared with the model's, on 200 scenarios. The report above is checked too.
+- That a run finishes.
 
-Indexes and arithmetic that aren't proved safe are checked at run time.
+Indexes and arithmetic that aren't proved safe are checked at run time, and so are a few things that
+the kernel takes for granted, such as that a receiver in the run queue has work.
