@@ -70,14 +70,19 @@ pub fn run(scenario: Scenario, policy: Policy) -> Machine {
 
   var kernel = Kernel(scenario, policy)
   while kernel.advance() {
-    invariant kernel.is_consistent() and identical(kernel.machine.scenario, scenario)
+    // It's still running what it was given, and hasn't passed the end.
+    invariant identical(kernel.machine.scenario, scenario)
+      and kernel.machine.policy == policy
+      and kernel.machine.now <= kernel.end
+    invariant kernel.is_consistent()
   }
 
   take kernel.machine
 }
 
 fn Kernel.new(scenario: Scenario, policy: Policy) -> Kernel {
-  claim result.is_consistent()
+  claim result.is_consistent() and identical(result.machine.scenario, scenario)
+  claim result.machine.policy == policy and result.machine.now == 0
 
   var kernel = Kernel {
     end: scenario.ticks,
