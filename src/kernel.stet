@@ -74,6 +74,8 @@ pub fn run(scenario: Scenario, policy: Policy) -> Machine {
     invariant identical(kernel.machine.scenario, scenario)
       and kernel.machine.policy == policy
       and kernel.machine.now <= kernel.end
+
+    // Each step starts from this, and restores it.
     invariant kernel.is_consistent()
   }
 
