@@ -114,6 +114,12 @@ test "the largest numbers don't overflow, and quiet ticks take no time" {
   }
 }
 
+test "one long step ends at once, however short the slice, if no equal is waiting for a turn" {
+  maps = ReceiverPlan { name: "maps", script: [:compute(max_number)] }
+  machine = run(Scenario { ticks: max_number, receivers: [maps] }, each(Policy.all))
+  expect machine.receivers[0].script_ticks == max_number
+}
+
 fn totals(machine: Machine) -> List<model.Totals> {
   machine.receivers.map(receiver => model.Totals {
     arrived: receiver.inbox.arrived,
