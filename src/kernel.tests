@@ -153,6 +153,16 @@ test "both kernels agree with a model that goes one tick at a time" {
   } == model.run(scenario, policy)
 }
 
+test "the clock stops only when something happens, so a run's time doesn't go by its ticks" {
+  scenario = samples.scenario(seed: each(0..500))
+  policy = each(Policy.all)
+  events = model.event_times(scenario, policy)
+  var kernel = Kernel(scenario, policy)
+  while kernel.advance() {
+    expect kernel.machine.now == 0 or events.has(kernel.machine.now)
+  }
+}
+
 test "if sorting is free, a flood at a lower priority changes nothing for the others" {
   quiet = Scenario { ..samples.scenario(seed: each(0..500)), sort_cost: 0 }
   var flooded = copy quiet

@@ -51,13 +51,17 @@ type Model {
   uncharged_ticks: Int = 0,
 }
 
-pub fn run(scenario: Scenario, policy: Policy) -> Outcome {
+fn Model.new(scenario: Scenario, policy: Policy) -> Model {
   processes = List.filled_by(scenario.receivers.size, id => Process {
     plan: scenario.receivers[id],
     sent: times_sent(scenario, id),
   })
 
-  var model = Model { scenario, policy, processes }
+  Model { scenario, policy, processes }
+}
+
+pub fn run(scenario: Scenario, policy: Policy) -> Outcome {
+  var model = Model(scenario, policy)
   for now in 0..scenario.ticks {
     model.wake_sleepers()
     model.take_arrivals(now)
@@ -70,6 +74,34 @@ pub fn run(scenario: Scenario, policy: Policy) -> Outcome {
     idle_ticks: model.idle_ticks,
     uncharged_ticks: model.uncharged_ticks,
   }
+}
+
+// Returns the times at which a packet arrives, some work or a sleep ends, the CPU changes hands, or
+// the run ends.
+pub fn event_times(scenario: Scenario, policy: Policy) -> Set<Int> {
+  var model = Model(scenario, policy), times = Set<Int>()
+  for now in 0..scenario.ticks {
+    events_before = model.events()
+    ran_before = model.interrupted
+    model.wake_sleepers()
+    model.take_arrivals(now)
+    events_at_start = model.events()
+    model.use_cpu(now)
+    if events_at_start > events_before or model.interrupted != ran_before { times.add(now) }
+    if model.events() > events_at_start { times.add(now + 1) }
+  }
+
+  times.add(scenario.ticks)
+  times
+}
+
+// Counts the packets that have arrived, been sorted and been processed, and the steps done.
+fn Model.events(self) -> Int {
+  @processes.sum(process => {
+    totals = process.totals
+    sorted = totals.sorting_ticks / max(@scenario.sort_cost, 1)
+    totals.arrived + sorted + totals.processing_ticks / process.plan.cost + process.steps_done
+  })
 }
 
 // Each receiver has a stream of seeds, and each of its flows takes the next one for its gaps.
