@@ -84,8 +84,9 @@ A receiver can have any number of `traffic` lines. A script has four kinds of st
 for a packet, `compute N` uses the CPU, `sleep N` waits without it, and `reply` completes the request.
 `receive` and `reply` take one tick each, and have to come in pairs.
 
-A run's time goes by its events (packets, steps and turns) and not its ticks. A flood of 35 million
-packets takes a few seconds.
+A run's time goes by its events (packets, steps, and turns that an equal is waiting for) and not its
+ticks. A flood of 35 million packets takes a few seconds. Nothing limits the number of events, so a
+run of 10^18 ticks that's busy throughout won't end in practice.
 
 ## What's proved
 For every run that finishes, in both kernels:
@@ -126,7 +127,7 @@ step that a task is on, and moving through the script is only tested.
   leaves the others' alone.
 - Reading scenarios and printing the report. Every figure is read back from under its heading and
   compared with the model's, on 200 scenarios. The report above is checked too.
-- That a run finishes.
+- That a run finishes, and that its clock stops only when something happens.
 
 Indexes and arithmetic that aren't proved safe are checked at run time, and so are a few things that
 the kernel takes for granted, such as that a receiver in the run queue has work.

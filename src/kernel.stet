@@ -182,7 +182,15 @@ fn Kernel.run_receiver(edit self, id: Size, limit: Positive) {
   claim @is_consistent()
 
   work = @machine.receivers[id].next_work() else panic("a receiver in the run queue has work")
-  ticks = @machine.dispatch(id, work, min(limit, @run_queue.turn_left(id)))
+
+  // The end of a turn is an event only if the CPU then changes hands.
+  stretch = if @run_queue.has_waiting_equal() {
+    min(limit, @run_queue.turn_left(id))
+  } else {
+    limit
+  }
+
+  ticks = @machine.dispatch(id, work, stretch)
 
   // A helper can run while its task sleeps, and that sleep already has its alarm.
   if work is not :help { @set_alarm_if_asleep(id, since: @machine.now) }

@@ -54,6 +54,16 @@ pub fn RunQueue.first(self) -> Size? {
 
 pub fn RunQueue.turn_left(self, receiver: Size) -> Ticks { @members[receiver].turn_left }
 
+// Whether the first receiver has an equal to hand the CPU to when its turn ends.
+pub fn RunQueue.has_waiting_equal(self) -> Bool {
+  claim result
+    == any at in 1..@line.size { @line.items()[at].priority == @line.items()[0].priority }
+
+  // In a binary heap, whoever is next in line is one of the root's two children.
+  places = @line.unordered()
+  places.first_items(3).count(place => place.priority == places[0].priority) > 1
+}
+
 // Puts a receiver behind its equals with a whole slice, unless it's already in the line.
 pub fn RunQueue.join(edit self, receiver: Size) {
   claim every id in 0..@members.size { @has(id) == (id == receiver or (old self).has(id)) }
@@ -67,17 +77,25 @@ pub fn RunQueue.join(edit self, receiver: Size) {
 }
 
 // Takes ticks out of the first receiver's turn. It leaves the line if it has no more work, and goes
-// to the back if its turn is over.
+// to the back if its turn is over. With no equal waiting, the ticks may span any number of turns.
 pub fn RunQueue.spend(edit self, ticks: Ticks, has_work: Bool) {
+  proved require if @has_waiting_equal() { @first() is some(id) and ticks <= @turn_left(id) }
   claim every id in 0..@members.size {
     @has(id) == if (old self).first() == id { has_work } else { (old self).has(id) }
   }
 
   receiver = @first() else panic("only a receiver in the line runs")
   edit member = @members[receiver]
-  member.turn_left = if has_work { member.turn_left - ticks } else { 0 }
-  if member.turn_left > 0 { return }
+  overrun = ticks - member.turn_left
+  if has_work and overrun < 0 {
+    member.turn_left -= ticks
+    return
+  }
 
+  member.turn_left = 0
   @line.pop(is_ahead)
-  if has_work { @join(receiver) }
+  if has_work {
+    @join(receiver)
+    @members[receiver].turn_left -= overrun % @slice
+  }
 }

@@ -29,3 +29,14 @@ test "a receiver with no work leaves, and comes back with a whole slice" {
   queue.join(0)
   expect queue.first() == 0 and queue.turn_left(0) == 10
 }
+
+test "a receiver with no equal waiting runs through its turns, and keeps the rest of the last" {
+  (ticks, left) = each((9, 1), (10, 10), (11, 9), (1000, 10), (1004, 6))
+  var queue = RunQueue([0, 0, -1], slice: 10)
+  queue.join(1)
+  queue.join(2)
+  expect not queue.has_waiting_equal()
+  queue.spend(ticks, has_work: true)
+  queue.join(0)
+  expect queue.has_waiting_equal() and queue.first() == 1 and queue.turn_left(1) == left
+}
