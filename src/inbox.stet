@@ -19,6 +19,7 @@ pub type Inbox {
   pub readonly processing_ticks: Int = 0,
 }
   claim @arrived == @delivered + @dropped + @raw.size + @ready.size
+  claim @delivered >= 0 and 0 <= @wasted <= @dropped
   claim if @policy is :lazy { @raw.size + @ready.size <= @capacity and @wasted == 0 }
   claim @progress < @cost and (@progress == 0 or @raw.size > 0)
   // All the processing went into packets that were kept, or that are counted as wasted.
@@ -39,17 +40,32 @@ pub fn Inbox.new(
 
 // A packet is being processed from its first tick of processing to its last, even while preempted.
 pub fn Inbox.being_processed(self) -> Int {
+  claim result == Int(@processing_ticks > @packets_processed() * @cost)
+
   if @progress > 0 { 1 } else { 0 }
 }
 
 pub fn Inbox.queued(self) -> Int {
-  claim @arrived == @delivered + @dropped + result + @being_processed()
+  claim result >= 0 and @arrived == @delivered + @dropped + result + @being_processed()
 
   @raw.size + @ready.size - @being_processed()
 }
 
-pub fn Inbox.has_raw(self) -> Bool { not @raw.is_empty() }
-pub fn Inbox.has_ready(self) -> Bool { not @ready.is_empty() }
+// The claims on who has work and who waits for a packet rest on these two, so each is tied to the
+// counts in the report.
+pub fn Inbox.has_raw(self) -> Bool {
+  // Some packet that got in the door hasn't had all its processing.
+  claim result == (@packets_processed() < @arrived - @dropped + @wasted)
+
+  not @raw.is_empty()
+}
+
+pub fn Inbox.has_ready(self) -> Bool {
+  // Some packet has had all its processing, and is neither delivered nor wasted.
+  claim result == (@packets_processed() > @delivered + @wasted)
+
+  not @ready.is_empty()
+}
 
 // Returns when the oldest packet that's still here arrived.
 pub fn Inbox.oldest(self) -> Ticks? { try (@ready.first() else @raw.first()) }
@@ -104,3 +120,6 @@ pub fn Inbox.deliver(edit self) -> Ticks {
 }
 
 pub spec fn Inbox.is_full(self) -> Bool { @arrived - @delivered - @dropped == @capacity }
+
+// Returns how many packets have had all their processing, going by the ticks spent.
+spec fn Inbox.packets_processed(self) -> Int { @processing_ticks / @cost }
