@@ -112,16 +112,18 @@ And in the lazy kernel:
 - Each receiver is charged exactly the ticks of its own sorting, processing (its helper's included)
   and script.
 
+And in the eager kernel, no task runs and the CPU isn't idle while a packet needs processing.
+
 The proofs start from the parsed scenario, and stop at the counts that the report is made from. They
 take two definitions as given: what a scenario sends (src/sent.stet, which uses Stet's `random`), and
 when a receiver has work (`has_work` and `wake_time` in src/receiver.stet). The second goes by the
 step that a task is on, and moving through the script is only tested.
 
 ## What's only tested
-- That tasks follow their scripts, turns among equal priorities, that a helper goes ahead of its
-  task, the delays, the deadlines, and the eager kernel's backlog and whom it charges. Both kernels
-  are compared with a separate model that goes one tick at a time, on 2,000 random scenarios with
-  steady and random gaps.
+- That tasks follow their scripts, turns among equal priorities, when a helper goes ahead of its
+  task, the delays, the deadlines, and the eager kernel's drops, the order of its backlog and whom
+  it charges. Both kernels are compared with a separate model that goes one tick at a time, on 2,000
+  random scenarios with steady and random gaps.
 - That when sorting is free, a flood at a lower priority changes nothing for the other receivers.
 - That different `traffic` lines get different random gaps, and that changing one receiver's traffic
   leaves the others' alone.

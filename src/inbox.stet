@@ -121,5 +121,7 @@ pub fn Inbox.deliver(edit self) -> Ticks {
 
 pub spec fn Inbox.is_full(self) -> Bool { @arrived - @delivered - @dropped == @capacity }
 
+pub spec fn Inbox.raw_count(self) -> Int { @raw.size }
+
 // Returns how many packets have had all their processing, going by the ticks spent.
 spec fn Inbox.packets_processed(self) -> Int { @processing_ticks / @cost }

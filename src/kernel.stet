@@ -178,7 +178,7 @@ fn Kernel.use_cpu(edit self, limit: Positive) {
 
 fn Kernel.run_receiver(edit self, id: Size, limit: Positive) {
   proved require @is_consistent() and @machine.is_quiet_until(@machine.now + limit)
-  proved require @run_queue.first() == id
+  proved require @run_queue.first() == id and @machine.first_in_backlog() is none
   claim @is_consistent()
 
   work = @machine.receivers[id].next_work() else panic("a receiver in the run queue has work")

@@ -76,6 +76,21 @@ pub type Machine {
       }
     }
   }
+  // The eager kernel's backlog has one entry for each raw packet.
+  claim if @policy is :eager {
+    every id, receiver in @receivers {
+      @backlog.count(entry => entry == id) == receiver.inbox.raw_count()
+    }
+  }
+  // It processes everything at interrupt time: while a packet is raw, no task runs and the CPU
+  // isn't idle.
+  claim every method {
+    if @policy is :eager and (old @receivers).any(receiver => receiver.inbox.has_raw()) {
+      @idle_ticks == old @idle_ticks and every id, before in old @receivers {
+        @receivers[id].script_ticks == before.script_ticks
+      }
+    }
+  }
 
 // Whether the run lasts until this time, and every packet and end of a sleep that's due before it
 // has been handled. Until then, a receiver that has no work gets none from either.
@@ -168,6 +183,7 @@ pub fn Machine.process_backlog(edit self, limit: Positive) {
 pub fn Machine.dispatch(edit self, id: Size, work: Work, limit: Positive) -> Ticks {
   proved require id < @receivers.size and @receivers[id].next_work() == work
   proved require @is_quiet_until(@now + limit) and not @is_outranked(id)
+  proved require @first_in_backlog() is none
 
   claim result <= limit
   claim @receivers[id].charged == old @receivers[id].charged + result and @now == old @now + result
@@ -186,6 +202,7 @@ pub fn Machine.dispatch(edit self, id: Size, work: Work, limit: Positive) -> Tic
 pub fn Machine.idle(edit self, ticks: Ticks) {
   proved require @is_quiet_until(@now + ticks)
   proved require every receiver in @receivers { not receiver.has_work() }
+  proved require @first_in_backlog() is none
 
   @idle_ticks += ticks
   @uncharged_ticks += ticks
