@@ -89,6 +89,33 @@ test "a listed time sends one packet even in the longest run, and an empty perio
   expect traffic.next() is none
 }
 
+test "each number is accepted at both ends of its range, and refused just outside it" {
+  (text, least) = each(
+    ("ticks N\nreceiver a", 1),
+    ("sort N\nreceiver a", 0),
+    ("slice N\nreceiver a", 1),
+    ("backlog N\nreceiver a", 1),
+    ("seed N\nreceiver a", 0),
+    ("receiver a\npriority N", -max_number),
+    ("receiver a\nqueue N", 1),
+    ("receiver a\ncost N", 1),
+    ("receiver a\ndeadline N", 0),
+    ("receiver a\nscript compute N", 1),
+    ("receiver a\nscript sleep N", 1),
+    ("receiver a\ntraffic at N", 0),
+    ("receiver a\ntraffic every N", 1),
+    ("receiver a\ntraffic every 1..N", 1),
+    ("receiver a\ntraffic every 1 from N", 0),
+    ("receiver a\ntraffic every 1 until N", 0),
+    ("receiver a\ntraffic every 1 from N until N", 0),
+  )
+
+  for n in [least, max_number] { expect problem(text.replace("N", "{n}")) == "accepted" }
+  for n in [least - 1, max_number + 1] {
+    expect problem(text.replace("N", "{n}")).contains("a whole number")
+  }
+}
+
 test "a mistake in the machine's settings is named, with its line" {
   expect problem("# nothing") == "the scenario has no receiver"
   expect problem("\nticks 0") == "line 2: expected a whole number from 1 to 10^18, but found `0`"
