@@ -5,13 +5,22 @@ SPEC.md is a brief, so these were decided here. The owner may want them otherwis
 
 - **Does sorting count as processing?** It's on the bill of the receiver whose packet was sorted,
   even if the packet was dropped. But it runs at interrupt time, so a flood that's fast enough to
-  fill the CPU with sorting alone stalls both kernels.
+  fill the CPU with sorting alone stalls both kernels, and the sorting that's owed piles up without
+  limit. With `sort 2`, a packet on each of 2,000 ticks keeps even the top priority waiting for over
+  4,000, and its queue overflows. The alternative is to lose arrivals while the handler is behind.
 - **When is a packet delivered?** When the task's `receive` takes it. A packet that a helper has
   processed still counts as queued, and keeps its place in the bounded queue.
 - **What is time-sensitive work?** Processing a packet within its receiver's deadline, as when a
   sender waits for an acknowledgment. A packet that misses the deadline is still delivered.
+- **May a helper starve its own task?** It goes first until the queue is full, even with no deadline
+  to meet. With `queue 1_000_000` and `traffic every 5`, a receiver completes 66,666 requests
+  without a helper and none with one. The alternative is to help only with packets that can still
+  be in time.
 - **Whom does the other kernel charge?** The task that it interrupted, as traditional Unix does.
-  Rules 1 to 3, 6 and 8 are promises of the lazy kernel alone.
+  That includes one that has only just gone to sleep, which can then pay for a whole flood. The
+  alternative is to charge nobody then. Rules 1 to 3, 6 and 8 are promises of the lazy kernel alone.
+- **Should names be restricted further?** `(idle)` is accepted, though the report has a row of that
+  name, and so is a name that prints as blank, such as a no-break space.
 
 ## Rules that must always hold
 1. My packets are dropped only when my own queue is full, whatever anyone else is sent.
@@ -37,7 +46,7 @@ SPEC.md is a brief, so these were decided here. The owner may want them otherwis
   eager one, it holds a place in the backlog until it's processed, and only then needs one in the
   queue.
 - A helper starts as soon as there's a packet to process, whatever the deadline, and runs ahead of
-  its own task. The two share one priority and one turn.
+  its own task, unless that task is at a `receive`. The two share one priority and one turn.
 - Interrupts don't shorten anybody's turn. A preempted receiver keeps its place and the rest of its
   turn. One that runs out of work goes behind its equals when it has more, with a whole turn.
 - Priorities are strict, so a receiver that always has work starves those below it.

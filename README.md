@@ -12,7 +12,8 @@ Simulates one CPU under two kernels, gives both the same traffic and task script
     tmp/receivers examples/wildfire.txt
 
 With no file, it reads standard input. It exits with 1 for a mistake in the scenario, 2 for a wrong
-option or a file that it can't read, and 3 if it can't write the report.
+option or a file that it can't read, and 3 if it can't write the report. A closed pipe, as after
+`| head`, ends it quietly with 141.
 
 In that example, readers swamp a wildfire page for 600,000 of its million ticks. The lazy kernel
 publishes every update within 5,000 ticks. The eager one loses over half of them, keeps others

@@ -79,6 +79,14 @@ test "a flooded helper stops at a full queue, and lets its task run" {
   expect receiver.helper_ticks == 16 * 10 and receiver.script_ticks == 840
 }
 
+test "a helper waits while its task receives, but goes ahead of the reply" {
+  script: List<Step> = [:sleep(10), :receive, :reply]
+  web = ReceiverPlan { name: "web", deadline: 20, has_helper: true, script, flows: at([0, 0]) }
+  receiver = run(Scenario { ticks: 22, sort_cost: 0, receivers: [web] }, :lazy).receivers[0]
+  expect receiver.inbox.in_time == 1  // The receive's tick puts the second packet just too late.
+  expect receiver.task.worst_delay() == 10 + 1 + 10 + 1
+}
+
 test "the eager kernel spends a flood's ticks on packets that nobody reads" {
   web = ReceiverPlan { name: "web", flows: steady(2) }
   editor = ReceiverPlan { name: "editor", priority: 1, flows: steady(100) }

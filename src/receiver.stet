@@ -86,8 +86,9 @@ pub fn Receiver.wake(edit self) {
 }
 
 // Returns none if it has no use for the CPU. Processing waits until the task asks for a packet,
-// unless there's a helper. A helper goes ahead of its task, and uses the same priority and turns.
-// It can't starve the task, because what it processes stays in the queue until the task takes it.
+// unless there's a helper. A helper goes ahead of every step but `receive`, and uses the same
+// priority and turns. What it processes stays in the queue, so it can hold its task up for as long
+// as a full queue takes to process, and no longer.
 pub fn Receiver.next_work(self) -> Work? {
   claim (result is not none) == @has_work()
 
