@@ -1,28 +1,12 @@
 # Notes
 
 ## Open questions
-SPEC.md is a brief, so these were decided here. The owner may want them otherwise.
-
-- **Does sorting count as processing?** It's on the bill of the receiver whose packet was sorted,
-  even if the packet was dropped. But it runs at interrupt time, so a flood that's fast enough to
-  fill the CPU with sorting alone stalls both kernels, and the sorting that's owed piles up without
-  limit. With `sort 2`, a packet on each of 2,000 ticks keeps even the top priority waiting for over
-  4,000, and its queue overflows. The alternative is to lose arrivals while the handler is behind.
-- **When is a packet delivered?** When the task's `receive` takes it. A packet that a helper has
-  processed still counts as queued, and keeps its place in the bounded queue.
-- **What is time-sensitive work?** Processing a packet within its receiver's deadline, as when a
-  sender waits for an acknowledgment. A packet that misses the deadline is still delivered.
-- **May a helper starve its own task?** It goes first until the queue is full, even with no deadline
-  to meet. With `queue 1_000_000` and `traffic every 5`, a receiver completes 66,666 requests
-  without a helper and none with one. The alternative is to help only with packets that can still
-  be in time.
-- **Whom does the other kernel charge?** The task that it interrupted, as traditional Unix does.
-  That includes one that has only just gone to sleep, which can then pay for a whole flood. The
-  alternative is to charge nobody then. Rules 1 to 3, 6 and 8 are promises of the lazy kernel alone.
-- **Should names be restricted further?** `(idle)` is accepted, though the report has a row of that
-  name, and so is a name that prints as blank, such as a no-break space.
+None. The owner has accepted every earlier reading, and they're listed last, as decided.
 
 ## Rules that must always hold
+A packet is any copy of a request, whether it's the first or a resent one. Rules 1 to 3, 6 and 8 are
+promises of the lazy kernel alone.
+
 1. My packets are dropped only when my own queue is full, whatever anyone else is sent.
 2. No costly processing is ever spent on a packet that's dropped.
 3. I'm charged for every tick that served me, my helper's included, and for nobody else's.
@@ -30,14 +14,22 @@ SPEC.md is a brief, so these were decided here. The owner may want them otherwis
 5. No tick of the run goes missing or is counted twice.
 6. While I have work, no tick goes to a lower priority's processing, helper or script, whatever
    sorting costs. So when sorting is free, a flood at a lower priority changes nothing for me.
-7. The comparison is fair: both kernels get the same arrivals, and a scenario always gives the same
-   report.
+7. The comparison is fair: both kernels get the same requests at the same times, and only resent
+   copies may differ. A scenario always gives the same report.
 8. My packets aren't processed until my task asks for one, unless I have a helper. Either way, that
    processing runs at my priority.
+9. If I have `resend` or `patience`, each of my requests is answered, given up or waiting, and only
+   one of those. My arrivals equal my requests plus resent copies, and my completed replies equal
+   the answers plus the stale ones.
+10. Nobody sends a copy after being acknowledged or giving up.
+11. A scenario with neither setting pays nothing for them: it has no SENDERS table, and is no slower.
+12. A run's time goes by its events, and requests that are over don't pile up in memory.
 
 ## Other rules
 - Within a tick, sleeps end first, then packets arrive, and then the CPU works. Ties go by the order
-  of the receivers in the scenario.
+  of the receivers in the scenario. For one receiver, the oldest request's copy comes first, so
+  resent copies come before new requests.
+- A sender that's due to resend or give up just as the run ends does neither.
 - A packet is queued or dropped in the tick that it arrives. Its sorting then runs ahead of
   everything else, and only the part that fits before the run ends is charged.
 - Sorting a lower priority's packet can delay me by more than the sorting itself, since a higher
@@ -52,8 +44,22 @@ SPEC.md is a brief, so these were decided here. The owner may want them otherwis
 - Priorities are strict, so a receiver that always has work starves those below it.
 - The eager kernel charges an interrupt to the last task that ran, or to nobody if the CPU has been
   idle since.
-- A mean delay is rounded to the nearest tick, with halves going up.
+- A mean delay or wait is rounded to the nearest tick, with halves going up.
 - Traffic may be listed in any order. What's due after the run has ended never arrives.
 - Random gaps depend on the seed, the receiver's position and its own `traffic` lines, so changing
   one receiver's traffic leaves the others' alone.
 - A scenario is refused if it has no receiver, repeats a name, or gives a setting twice.
+
+### Decided by the owner
+- Sorting is on the bill of the receiver whose packet was sorted, even if the packet was dropped. It
+  runs at interrupt time, and the sorting that's owed piles up without limit.
+- A packet is delivered when the task's `receive` takes it. One that a helper has processed still
+  counts as queued, and keeps its place in the bounded queue.
+- Time-sensitive work is processing a packet within its receiver's deadline. A packet that misses
+  the deadline is still delivered, and still acknowledged.
+- A helper may starve its own task. It goes first until the queue is full, even with no deadline to
+  meet.
+- The eager kernel charges the task that it interrupted, as traditional Unix does. That includes one
+  that has only just gone to sleep, which can then pay for a whole flood.
+- `(idle)` is accepted as a name, though the report has a row of that name, and so is a name that
+  prints as blank, such as a no-break space.
