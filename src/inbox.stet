@@ -2,15 +2,18 @@
 // so the claims below hold whatever the rest of the kernel does.
 import ./scenario { Policy, Positive, Ticks }
 
-// A packet is represented by the time at which it arrived.
+// One copy of a request. A receiver's requests are numbered from 0, oldest first. Kernels and tasks
+// only carry that number, so they can't tell copies apart.
+pub data Packet { arrived_at: Ticks, request: Int }
+
 pub type Inbox {
   pub readonly policy: Policy,
   pub readonly capacity: Positive,
   pub readonly cost: Positive,  // The ticks that it takes to process one packet.
   pub readonly deadline: Ticks?,
-  raw: Deque<Ticks> = Deque(),    // Packets that still need processing, oldest first.
-  ready: Deque<Ticks> = Deque(),  // Processed packets that the task hasn't taken yet.
-  progress: Ticks = 0,            // The ticks spent so far on the first raw packet.
+  raw: Deque<Packet> = Deque(),    // Packets that still need processing, oldest first.
+  ready: Deque<Packet> = Deque(),  // Processed packets that the task hasn't taken yet.
+  progress: Ticks = 0,             // The ticks spent so far on the first raw packet.
   pub readonly arrived: Int = 0,
   pub readonly delivered: Int = 0,
   pub readonly dropped: Int = 0,
@@ -68,14 +71,14 @@ pub fn Inbox.has_ready(self) -> Bool {
 }
 
 // Returns when the oldest packet that's still here arrived.
-pub fn Inbox.oldest(self) -> Ticks? { try (@ready.first() else @raw.first()) }
+pub fn Inbox.oldest(self) -> Ticks? { (try (@ready.first() else @raw.first())).arrived_at }
 
 // Returns the ticks of processing that the first raw packet still needs.
 pub fn Inbox.work_left(self) -> Int { @cost - @progress }
 
 // Queues an arrival or drops it, and returns whether it was queued. The eager kernel's raw packets
 // wait in a backlog that all receivers share, so it's that backlog which has to have room.
-pub fn Inbox.admit(edit self, arrived_at: Ticks, is_backlog_full: Bool = false) -> Bool {
+pub fn Inbox.admit(edit self, packet: Packet, is_backlog_full: Bool = false) -> Bool {
   claim @arrived == old @arrived + 1 and @dropped == old @dropped + Int(not result)
   claim if @policy is :lazy { result == not (old self).is_full() }
   claim @processing_ticks == old @processing_ticks
@@ -86,33 +89,35 @@ pub fn Inbox.admit(edit self, arrived_at: Ticks, is_backlog_full: Bool = false) 
   }
 
   @arrived += 1
-  if has_room { @raw.push_back(arrived_at) } else { @dropped += 1 }
+  if has_room { @raw.push_back(packet) } else { @dropped += 1 }
   has_room
 }
 
-// Spends some ticks on the first raw packet, starting at `now`.
-pub fn Inbox.process(edit self, now: Ticks, ticks: Positive) {
+// Spends some ticks on the first raw packet, starting at `now`. Returns the packet if its
+// processing has ended and it's kept.
+pub fn Inbox.process(edit self, now: Ticks, ticks: Positive) -> ignorable Packet? {
   require @has_raw(), ticks <= @work_left()
   claim @processing_ticks == old @processing_ticks + ticks
 
   @processing_ticks += ticks
   @progress += ticks
-  if @progress < @cost { return }
+  if @progress < @cost { return none }
 
   @progress = 0
-  arrived_at = @raw.pop_front() else never
+  packet = @raw.pop_front() else never
   if @ready.size == @capacity {  // Only the eager kernel finds this out so late.
     @dropped += 1
     @wasted += 1
-    return
+    return none
   }
 
-  @ready.push_back(arrived_at)
-  if @deadline is some(deadline) and now + ticks <= arrived_at + deadline { @in_time += 1 }
+  @ready.push_back(packet)
+  if @deadline is some(deadline) and now + ticks <= packet.arrived_at + deadline { @in_time += 1 }
+  packet
 }
 
-// Hands the oldest processed packet to the task, and returns when it arrived.
-pub fn Inbox.deliver(edit self) -> Ticks {
+// Hands the oldest processed packet to the task.
+pub fn Inbox.deliver(edit self) -> Packet {
   require @has_ready()
 
   @delivered += 1

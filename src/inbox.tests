@@ -1,45 +1,47 @@
 // Returns how many packets are delivered, dropped, queued and being processed.
 fn Inbox.counts(self) -> [Int; 4] { [@delivered, @dropped, @queued(), @being_processed()] }
 
+fn packet(arrived_at: Ticks) -> Packet { Packet { arrived_at, request: arrived_at + 100 } }
+
 test "a packet is queued, then processed, then delivered" {
   var inbox = Inbox(:lazy, capacity: 2, cost: 5)
-  _ = inbox.admit(7)
+  _ = inbox.admit(packet(7))
   expect inbox.counts() == [0, 0, 1, 0]
   inbox.process(now: 7, ticks: 3)
   expect inbox.counts() == [0, 0, 0, 1] and inbox.work_left() == 2 and not inbox.has_ready()
   inbox.process(now: 10, ticks: 2)
   expect inbox.counts() == [0, 0, 1, 0] and not inbox.has_raw()
-  expect inbox.deliver() == 7
+  expect inbox.deliver() == packet(7)
   expect inbox.counts() == [1, 0, 0, 0]
 }
 
 test "a full queue drops the newcomer, and spends nothing on it" {
   var inbox = Inbox(:lazy, capacity: 2, cost: 5)
-  for time in 1..=3 { _ = inbox.admit(time) }
+  for time in 1..=3 { _ = inbox.admit(packet(time)) }
   expect inbox.counts() == [0, 1, 2, 0] and inbox.processing_ticks == 0
   inbox.process(now: 3, ticks: 5)
   inbox.process(now: 8, ticks: 5)
-  expect inbox.deliver() == 1
-  expect inbox.deliver() == 2
+  expect inbox.deliver() == packet(1)
+  expect inbox.deliver() == packet(2)
 }
 
 test "a packet keeps its place in the queue until it's delivered" {
   var inbox = Inbox(:lazy, capacity: 1, cost: 2)
   for time in 0..3 {
-    _ = inbox.admit(time)
+    _ = inbox.admit(packet(time))
     if inbox.has_raw() { inbox.process(now: time, ticks: 1) }
   }
 
   expect inbox.counts() == [0, 2, 1, 0]
   _ = inbox.deliver()
-  _ = inbox.admit(3)
+  _ = inbox.admit(packet(3))
   expect inbox.counts() == [1, 2, 1, 0]
 }
 
 test "a packet is in time if its processing ends by the deadline" {
   for (start, in_time) in [(13, 1), (14, 0)] {
     var inbox = Inbox(:lazy, capacity: 1, cost: 2, deadline: 5)
-    _ = inbox.admit(10)
+    _ = inbox.admit(packet(10))
     inbox.process(now: start, ticks: 2)
     expect inbox.in_time == in_time and inbox.has_ready()
   }
@@ -47,10 +49,18 @@ test "a packet is in time if its processing ends by the deadline" {
 
 test "the eager kernel processes a packet before it finds that the queue is full" {
   var inbox = Inbox(:eager, capacity: 1, cost: 5, deadline: 99)
-  expect inbox.admit(0)
-  expect inbox.admit(0)
-  expect not inbox.admit(0, is_backlog_full: true)
+  expect inbox.admit(packet(0))
+  expect inbox.admit(packet(0))
+  expect not inbox.admit(packet(0), is_backlog_full: true)
   inbox.process(now: 0, ticks: 5)
   inbox.process(now: 5, ticks: 5)
   expect inbox.counts() == [0, 2, 1, 0] and inbox.wasted == 1 and inbox.in_time == 1
+}
+
+test "processing returns a packet only when it ends, and only if the packet is kept" {
+  var inbox = Inbox(:eager, capacity: 1, cost: 5)
+  for time in 0..2 { _ = inbox.admit(packet(time)) }
+  expect inbox.process(now: 1, ticks: 4) is none
+  expect inbox.process(now: 5, ticks: 1) == packet(0)
+  expect inbox.process(now: 6, ticks: 5) is none
 }

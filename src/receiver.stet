@@ -1,5 +1,5 @@
 // A task together with its inbox, and the ticks that went into serving it.
-import ./inbox { Inbox }
+import ./inbox { Inbox, Packet }
 import ./scenario { Policy, Positive, ReceiverPlan, Ticks, max_number }
 import ./task { Task }
 
@@ -65,7 +65,7 @@ pub spec fn Receiver.wake_time(self) -> Int {
 
 // Returns how long its oldest unanswered request has waited, not counting those that were dropped.
 pub fn Receiver.longest_wait(self, now: Ticks) -> Int? {
-  now - try (@task.request else @inbox.oldest())
+  now - try (@task.request?.arrived_at else @inbox.oldest())
 }
 
 pub fn Receiver.charge(edit self, ticks: Ticks) { @charged += ticks }
@@ -74,7 +74,7 @@ pub fn Receiver.charge(edit self, ticks: Ticks) { @charged += ticks }
 // was queued.
 pub fn Receiver.admit(edit self, arrived_at: Ticks, ticks: Ticks, is_backlog_full: Bool) -> Bool {
   @sorting_ticks += ticks
-  @inbox.admit(arrived_at, is_backlog_full)
+  @inbox.admit(Packet { arrived_at, request: @inbox.arrived }, is_backlog_full)
 }
 
 pub fn Receiver.wake(edit self) {

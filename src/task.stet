@@ -1,11 +1,12 @@
 // A task's place in its script, and the requests that it has completed.
+import ./inbox { Packet }
 import ./scenario { Script, Step, Ticks }
 
 pub type Task {
   script: Script,
   position: Size = 0,
-  computed: Ticks = 0,                  // The ticks done so far of a compute step.
-  pub readonly request: Ticks? = none,  // When the request that it's working on arrived.
+  computed: Ticks = 0,                   // The ticks done so far of a compute step.
+  pub readonly request: Packet? = none,  // The copy that it's working on.
   pub readonly completed: Int = 0,
   total_delay: i128 = 0,
   worst_delay: Ticks? = none,
@@ -21,10 +22,10 @@ pub fn Task.finish_step(edit self) {
   @position = if @position + 1 < @script.size { @position + 1 } else { 0 }
 }
 
-pub fn Task.receive(edit self, arrived_at: Ticks) {
+pub fn Task.receive(edit self, packet: Packet) {
   require @request is none
 
-  @request = arrived_at
+  @request = packet
   @finish_step()
 }
 
@@ -40,13 +41,15 @@ pub fn Task.compute(edit self, length: Ticks, limit: Ticks) -> Ticks {
   ticks
 }
 
-pub fn Task.reply(edit self, finished_at: Ticks) {
-  arrived_at = @request.take() else panic("a script replies only after it receives")
-  delay: Ticks = finished_at - arrived_at
+// Returns the packet that it replied to.
+pub fn Task.reply(edit self, finished_at: Ticks) -> ignorable Packet {
+  packet = @request.take() else panic("a script replies only after it receives")
+  delay: Ticks = finished_at - packet.arrived_at
   @completed += 1
   @total_delay += delay
   @worst_delay = max(@worst_delay else delay, delay)
   @finish_step()
+  packet
 }
 
 // A delay runs from a request's arrival to the end of its reply. The mean is rounded to the nearest

@@ -3,7 +3,7 @@ import ./scenario { answers_each_request, max_number }
 fn after_requests(times: [(Ticks, Ticks)]) -> Task {
   var task = Task([:receive, :reply])
   for (arrived_at, finished_at) in times {
-    task.receive(arrived_at)
+    task.receive(Packet { arrived_at, request: 0 })
     task.reply(finished_at)
   }
 
@@ -12,15 +12,15 @@ fn after_requests(times: [(Ticks, Ticks)]) -> Task {
 
 test "a task resumes a compute step, and repeats its script" {
   var task = Task([:receive, :compute(5), :sleep(9), :reply])
-  for _ in 0..2 {
+  for request in 0..2 {
     expect task.step() == :receive
-    task.receive(0)
+    task.receive(Packet { arrived_at: 0, request })
     expect task.compute(5, limit: 3) == 3
     expect task.step() == :compute(5)
     expect task.compute(5, limit: 3) == 2
     expect task.step() == :sleep(9)
     task.finish_step()
-    task.reply(20)
+    expect task.reply(20).request == request
   }
 
   expect task.completed == 2
