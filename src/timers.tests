@@ -1,0 +1,19 @@
+test "each key's latest timer is due once, by time and then by key" (changes: List<(u8, u8?)>) {
+  var timers = Timers(), latest = Map<Int, Int?>()
+  for (number, delay) in changes {
+    // Small numbers make ties and moves common.
+    key = Int(number) % 8
+    time = delay.map(ticks => Int(ticks) % 4)
+    timers.set(key, time)
+    latest[key] = time
+  }
+
+  var due = List<(Int, Int)>()
+  while timers.first() is some(timer) {
+    due.push((timer.time, timer.key))
+    timers.set(timer.key, none)
+  }
+
+  expect due == latest.filter_map((key, time) => (try time, key)).sorted()
+  expect timers.times.is_empty()
+}
