@@ -5,6 +5,7 @@ import ./machine { Machine }
 import ./run_queue { RunQueue }
 import ./scenario { Policy, Positive, Scenario, Ticks }
 import ./sent { packets_sent }
+import ./timers { Timers }
 import ./traffic { Traffic }
 
 type Kernel {
@@ -14,6 +15,7 @@ type Kernel {
   traffic: Traffic,
   run_queue: RunQueue,
   alarms: Alarms = Alarms(),
+  sender_timers: Timers = Timers(),  // When each receiver's senders next act.
 }
 
 // What holds between one event and the next.
@@ -122,13 +124,17 @@ fn Kernel.advance(edit self) -> Bool {
   claim if old @machine.now <= @end { @machine.now <= @end and (result or @machine.now == @end) }
 
   next_alarm = @alarms.next_time() else @end
-  next_event = min(min(next_alarm, @traffic.next_time()), @end)  // The end is an event too.
+  next_timer = @sender_timers.first()?.time else @end
+  next_packet = @traffic.next_time()
+  next_event = min(min(next_alarm, next_timer), min(next_packet, @end))  // The end is an event too.
   if next_event > @machine.now {
     @use_cpu(limit: next_event - @machine.now)
   } else if next_event == @end {
     return false
   } else if next_event == next_alarm {
     @ring_alarm()
+  } else if next_event == next_timer {
+    @run_sender()
   } else {
     @interrupt()
   }
@@ -147,6 +153,12 @@ fn Kernel.ring_alarm(edit self) {
   @schedule_if_runnable(alarm.receiver)
 }
 
+fn Kernel.run_sender(edit self) {
+  timer = @sender_timers.first() else panic("a sender is due")
+  @machine.give_up(timer.key)
+  @update_sender_timer(timer.key)
+}
+
 fn Kernel.interrupt(edit self) {
   proved require @is_consistent() and @traffic.next_time() <= @machine.now
   claim @is_consistent()
@@ -159,6 +171,7 @@ fn Kernel.interrupt(edit self) {
   prove @traffic.packets_left(arrival.receiver, arrival.time + 1) >= 0
 
   @machine.sort(arrival, ticks: min(@sort_cost, @end - @machine.now))
+  @update_sender_timer(arrival.receiver)
   @schedule_if_runnable(arrival.receiver)
 }
 
@@ -191,6 +204,7 @@ fn Kernel.run_receiver(edit self, id: Size, limit: Positive) {
   }
 
   ticks = @machine.dispatch(id, work, stretch)
+  @update_sender_timer(id)
 
   // A helper can run while its task sleeps, and that sleep already has its alarm.
   if work is not :help { @set_alarm_if_asleep(id, since: @machine.now) }
@@ -199,6 +213,10 @@ fn Kernel.run_receiver(edit self, id: Size, limit: Positive) {
 
 fn Kernel.schedule_if_runnable(edit self, id: Size) {
   if @machine.receivers[id].next_work() is not none { @run_queue.join(id) }
+}
+
+fn Kernel.update_sender_timer(edit self, id: Size) {
+  if @machine.receivers[id].senders is some(senders) { @sender_timers.set(id, senders.next_time()) }
 }
 
 // A sleep that outlasts the run needs no alarm.

@@ -146,11 +146,20 @@ fn totals(machine: Machine) -> List<model.Totals> {
     helper_ticks: receiver.helper_ticks,
     script_ticks: receiver.script_ticks,
     charged: receiver.charged,
+    senders: receiver.senders.map(senders => model.SenderTotals {
+      requests: senders.requests,
+      answered: senders.answered,
+      gave_up: senders.gave_up,
+      waiting: senders.waiting(),
+      mean_wait: senders.mean_wait(machine.now),
+      worst_wait: senders.worst_wait(machine.now),
+      stale: senders.stale,
+    }),
   })
 }
 
 test "both kernels agree with a model that goes one tick at a time" {
-  scenario = samples.scenario(seed: each(0..2000))
+  scenario = samples.scenario_with(seed: each(0..2000), has_senders: each(false, true))
   policy = each(Policy.all)
   machine = run(scenario, policy)
   expect machine.now == scenario.ticks
@@ -162,7 +171,7 @@ test "both kernels agree with a model that goes one tick at a time" {
 }
 
 test "the clock stops only when something happens, so a run's time doesn't go by its ticks" {
-  scenario = samples.scenario(seed: each(0..500))
+  scenario = samples.scenario_with(seed: each(0..500), has_senders: each(false, true))
   policy = each(Policy.all)
   events = model.event_times(scenario, policy)
   var kernel = Kernel(scenario, policy)
@@ -172,7 +181,8 @@ test "the clock stops only when something happens, so a run's time doesn't go by
 }
 
 test "if sorting is free, a flood at a lower priority changes nothing for the others" {
-  quiet = Scenario { ..samples.scenario(seed: each(0..500)), sort_cost: 0 }
+  sample = samples.scenario_with(seed: each(0..500), has_senders: each(false, true))
+  quiet = Scenario { ..sample, sort_cost: 0 }
   var flooded = copy quiet
   flooded.receivers.push(ReceiverPlan { name: "flooded", priority: -2, flows: steady(1) })
   expect totals(run(flooded, :lazy))[..quiet.receivers.size] == totals(run(quiet, :lazy))

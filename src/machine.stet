@@ -217,3 +217,6 @@ pub fn Machine.wake(edit self, id: Size) {
 
   @receivers[id].wake()
 }
+
+// Has this receiver's oldest waiting sender give up. No kernel or task hears of it.
+pub fn Machine.give_up(edit self, id: Size) { @receivers[id].give_up() }

@@ -21,20 +21,35 @@ pub data Totals {
   helper_ticks: Int = 0,
   script_ticks: Int = 0,
   charged: Int = 0,
+  senders: SenderTotals? = none,
+}
+
+pub data SenderTotals {
+  requests: Int,
+  answered: Int,
+  gave_up: Int,
+  waiting: Int,
+  mean_wait: Int?,
+  worst_wait: Int?,
+  stale: Int,
 }
 
 pub data Outcome { receivers: List<Totals>, idle_ticks: Int, uncharged_ticks: Int }
 
-type Packet { arrived_at: Int, work_done: Int = 0 }
+type Packet { arrived_at: Int, request: Int, work_done: Int = 0 }
+
+type Request { sent_at: Int, answered_at: Int? = none, gave_up_at: Int? = none }
 
 type Process {
   plan: ReceiverPlan,
-  sent: List<Int>,  // The time of every packet that's sent to it.
+  sent: List<Int>,               // The time of every request that's sent to it.
+  requests: List<Request> = [],  // Those that have been sent so far, oldest first.
+  stale: Int = 0,
   packets: List<Packet> = [],
   steps_done: Int = 0,
   ticks_in_step: Int = 0,
   ticks_in_turn: Int = 0,
-  request: Int = 0,
+  received: Packet = Packet { arrived_at: 0, request: 0 },
   delays: List<Int> = [],
   totals: Totals = Totals {},
 }
@@ -76,8 +91,8 @@ pub fn run(scenario: Scenario, policy: Policy) -> Outcome {
   }
 }
 
-// Returns the times at which a packet arrives, some work or a sleep ends, the CPU changes hands, or
-// the run ends.
+// Returns the times at which a packet arrives, some work or a sleep ends, the CPU changes hands, a
+// sender gives up, or the run ends.
 pub fn event_times(scenario: Scenario, policy: Policy) -> Set<Int> {
   var model = Model(scenario, policy), times = Set<Int>()
   for now in 0..scenario.ticks {
@@ -95,12 +110,17 @@ pub fn event_times(scenario: Scenario, policy: Policy) -> Set<Int> {
   times
 }
 
-// Counts the packets that have arrived, been sorted and been processed, and the steps done.
+// Counts the packets that have arrived, been sorted and been processed, the steps done and the
+// senders who gave up.
 fn Model.events(self) -> Int {
   @processes.sum(process => {
     totals = process.totals
     sorted = totals.sorting_ticks / max(@scenario.sort_cost, 1)
-    totals.arrived + sorted + totals.processing_ticks / process.plan.cost + process.steps_done
+    totals.arrived
+      + sorted
+      + totals.processing_ticks / process.plan.cost
+      + process.steps_done
+      + process.requests.count(request => request.gave_up_at is not none)
   })
 }
 
@@ -129,19 +149,35 @@ fn Model.wake_sleepers(edit self) {
 
 fn Model.take_arrivals(edit self, now: Int) {
   for id in 0..@processes.size {
-    count = @processes[id].sent.count(time => time == now)
-    for _ in 0..count { @take_arrival(id, now) }
+    for request in @processes[id].run_senders(now) {
+      @take_arrival(id, Packet { arrived_at: now, request })
+    }
   }
 }
 
-fn Model.take_arrival(edit self, id: Int, now: Int) {
+// Returns the requests of which a copy is sent in this tick, oldest first.
+fn Process.run_senders(edit self, now: Int) -> List<Int> {
+  for _ in 0..@sent.count(time => time == now) { @requests.push(Request { sent_at: now }) }
+
+  var copies = List<Int>()
+  for number in 0..@requests.size {
+    edit request = @requests[number]
+    age = now - request.sent_at
+    if @plan.patience == age and request.answered_at is none { request.gave_up_at = now }
+    if age == 0 { copies.push(number) }
+  }
+
+  copies
+}
+
+fn Model.take_arrival(edit self, id: Int, packet: Packet) {
   @sorting.grow_by(@scenario.sort_cost, id)
   edit process = @processes[id]
   process.totals.arrived += 1
   if @policy is :eager and @backlog.size < @scenario.backlog {
-    @backlog.push((id, Packet { arrived_at: now }))
+    @backlog.push((id, packet))
   } else if @policy is :lazy and process.packets.size < process.plan.capacity {
-    process.packets.push(Packet { arrived_at: now })
+    process.packets.push(packet)
   } else {
     process.totals.dropped += 1
   }
@@ -233,16 +269,24 @@ fn Process.tick(edit self, now: Int) {
   @ticks_in_step += 1
   match @step() {
     :receive => {
-      @request = @packets.remove(0).arrived_at
+      @received = @packets.remove(0)
       @totals.delivered += 1
     }
     :compute(length) => if @ticks_in_step < length { return }
-    :reply => @delays.push(now + 1 - @request)
+    :reply => @reply(finished_at: now + 1)
     :sleep(_) => panic("a sleeping task ran")
   }
 
   @next_step()
 }
+
+fn Process.reply(edit self, finished_at: Int) {
+  @delays.push(finished_at - @received.arrived_at)
+  edit request = @requests[@received.request]
+  if request.is_waiting() { request.answered_at = finished_at } else { @stale += 1 }
+}
+
+fn Request.is_waiting(self) -> Bool { @answered_at is none and @gave_up_at is none }
 
 fn Process.process_one_tick(edit self, now: Int) {
   at = @packets.find_where(packet => packet.work_done < @plan.cost) else panic("nothing to process")
@@ -258,7 +302,7 @@ fn Process.check_deadline(edit self, packet: Packet, now: Int) {
 
 fn Process.summary(self, end: Int) -> Totals {
   var waits = @packets.map(packet => end - packet.arrived_at)
-  if @totals.delivered > @delays.size { waits.push(end - @request) }
+  if @totals.delivered > @delays.size { waits.push(end - @received.arrived_at) }
   Totals {
     ..@totals,
     queued: @packets.count(packet => packet.work_done == 0 or packet.work_done == @plan.cost),
@@ -267,5 +311,21 @@ fn Process.summary(self, end: Int) -> Totals {
     mean_delay: (F64(@delays.sum()) / F64(@delays.size)).round().to_int(),
     worst_delay: @delays.max(),
     longest_wait: waits.max(),
+    senders: @sender_summary(end),
+  }
+}
+
+fn Process.sender_summary(self, end: Int) -> SenderTotals? {
+  if @plan.patience is none { return none }
+
+  waits = @requests.map(each => (each.answered_at else each.gave_up_at else end) - each.sent_at)
+  SenderTotals {
+    requests: @requests.size,
+    answered: @requests.count(request => request.answered_at is not none),
+    gave_up: @requests.count(request => request.gave_up_at is not none),
+    waiting: @requests.count(request => request.is_waiting()),
+    mean_wait: (F64(waits.sum()) / F64(waits.size)).round().to_int(),
+    worst_wait: waits.max(),
+    stale: @stale,
   }
 }

@@ -83,10 +83,13 @@ fn set_for_receiver(edit plan: ReceiverPlan, keyword: Str, value: Str) {
     "deadline" => plan.deadline = ticks(value)
     "helper" if value.is_empty() => plan.has_helper = true
     "helper" => fail expected("nothing after `helper`", value)
+    "patience" => plan.patience = positive(value)
     "script" => plan.script = script(value)
     "traffic" => plan.flows.append(flows(value))
-    else =>
-      fail expected("priority, queue, cost, deadline, helper, script, traffic or receiver", keyword)
+    else => fail expected(
+      "priority, queue, cost, deadline, helper, patience, script, traffic or receiver",
+      keyword,
+    )
   }
 }
 

@@ -14,6 +14,7 @@ const full = """
     cost 4
     deadline 0
     helper
+    patience 12
     script receive, compute 5,sleep 6 , reply
     traffic every 2..3 from 10 until 20
     traffic every 4
@@ -34,6 +35,7 @@ test "every setting is read" {
     cost: 4,
     deadline: 0,
     has_helper: true,
+    patience: 12,
     script: [:receive, :compute(5), :sleep(6), :reply],
     flows: [
       Flow { from: 10, until: 20, min_gap: 2, max_gap: 3 },
@@ -55,6 +57,7 @@ test "what isn't set has the default that README.md gives" {
     cost: 10,
     deadline: none,
     has_helper: false,
+    patience: none,
     script: [:receive, :reply],
     flows: [],
   }
@@ -100,6 +103,7 @@ test "each number is accepted at both ends of its range, and refused just outsid
     ("receiver a\nqueue N", 1),
     ("receiver a\ncost N", 1),
     ("receiver a\ndeadline N", 0),
+    ("receiver a\npatience N", 1),
     ("receiver a\nscript compute N", 1),
     ("receiver a\nscript sleep N", 1),
     ("receiver a\ntraffic at N", 0),

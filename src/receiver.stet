@@ -1,6 +1,7 @@
 // A task together with its inbox, and the ticks that went into serving it.
 import ./inbox { Inbox, Packet }
 import ./scenario { Policy, Positive, ReceiverPlan, Ticks, max_number }
+import ./senders { Senders }
 import ./task { Task }
 
 // What a receiver does with its turn on the CPU. `help` is processing that its helper does.
@@ -11,6 +12,7 @@ pub type Receiver {
   pub readonly has_helper: Bool,
   pub readonly inbox: Inbox,
   pub readonly task: Task,
+  pub readonly senders: Senders?,  // They're followed only if the scenario has a setting for them.
   pub readonly sorting_ticks: Int = 0,
   pub readonly helper_ticks: Int = 0,  // The part of the processing that the helper did.
   pub readonly script_ticks: Int = 0,
@@ -28,6 +30,7 @@ pub fn Receiver.new(plan: ReceiverPlan, policy: Policy) -> Receiver {
     has_helper: plan.has_helper,
     inbox: Inbox(policy, plan.capacity, plan.cost, plan.deadline),
     task: Task(plan.script),
+    senders: if plan.patience is none { none } else { Senders(plan.patience) },
   }
 }
 
@@ -74,7 +77,13 @@ pub fn Receiver.charge(edit self, ticks: Ticks) { @charged += ticks }
 // was queued.
 pub fn Receiver.admit(edit self, arrived_at: Ticks, ticks: Ticks, is_backlog_full: Bool) -> Bool {
   @sorting_ticks += ticks
-  @inbox.admit(Packet { arrived_at, request: @inbox.arrived }, is_backlog_full)
+  request = if edit @senders is some(senders) { senders.send(arrived_at) } else { @inbox.arrived }
+  @inbox.admit(Packet { arrived_at, request }, is_backlog_full)
+}
+
+pub fn Receiver.give_up(edit self) {
+  edit senders = @senders else panic("a sender is due to give up")
+  senders.give_up()
 }
 
 pub fn Receiver.wake(edit self) {
@@ -122,7 +131,10 @@ pub fn Receiver.perform(edit self, work: Work, now: Ticks, limit: Positive) -> T
     }
     :receive => @task.receive(@inbox.deliver())
     :compute(length) => ticks = @task.compute(length, limit)
-    :reply => @task.reply(finished_at: now + 1)
+    :reply => {
+      packet = @task.reply(finished_at: now + 1)
+      if edit @senders is some(senders) { senders.take_reply(packet.request, now + 1) }
+    }
   }
 
   @script_ticks += ticks

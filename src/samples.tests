@@ -15,6 +15,18 @@ pub fn scenario(seed: Int) -> Scenario {
   }
 }
 
+// The same scenario, with settings for most of its receivers' senders if `has_senders`.
+pub fn scenario_with(seed: Int, has_senders: Bool) -> Scenario {
+  var sample = scenario(seed), rng = random.stream(seed, 99)
+  if not has_senders { return sample }
+
+  for edit plan in sample.receivers {
+    if rng.chance(0.6) { plan.patience = rng.between(1, 60) }
+  }
+
+  sample
+}
+
 fn receiver(edit rng: Rng, name: Str) -> ReceiverPlan {
   var flows = List<Flow>()
   for _ in 0..rng.below(3) {

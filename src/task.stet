@@ -52,11 +52,14 @@ pub fn Task.reply(edit self, finished_at: Ticks) -> ignorable Packet {
   packet
 }
 
-// A delay runs from a request's arrival to the end of its reply. The mean is rounded to the nearest
-// tick, with halves going up. Both are none until a request is completed.
-pub fn Task.mean_delay(self) -> Int? {
-  if @completed == 0 { return none }
-  Int((@total_delay + @completed / 2) / @completed)
-}
+// A delay runs from a request's arrival to the end of its reply. Both are none until a request is
+// completed.
+pub fn Task.mean_delay(self) -> Int? { rounded_mean(@total_delay, @completed) }
 
 pub fn Task.worst_delay(self) -> Int? { @worst_delay }
+
+// Rounds to the nearest tick, with halves going up. It's none if the count is 0.
+pub fn rounded_mean(total: i128, count: Int) -> Int? {
+  if count == 0 { return none }
+  Int((total + count / 2) / count)
+}

@@ -1,0 +1,74 @@
+// The senders of one receiver's requests: when they give up, and how long they wait. A request
+// that's over is kept only in the totals.
+import sorted { SortedMap }
+import ./scenario { Positive, Ticks }
+import ./task { rounded_mean }
+
+pub type Senders {
+  pub readonly patience: Positive?,
+  // When each request that's still waiting was first sent, by its number. All have the same
+  // patience, so the first is the next to give up.
+  sent_at: SortedMap<Int, Ticks> = SortedMap.new(),
+  pub readonly requests: Int = 0,
+  pub readonly answered: Int = 0,
+  pub readonly gave_up: Int = 0,
+  pub readonly stale: Int = 0,
+  // These two cover the requests that are over.
+  total_wait: i128 = 0,
+  longest_wait: Int = 0,
+}
+
+pub fn Senders.new(patience: Positive?) -> Senders { Senders { patience } }
+
+pub fn Senders.waiting(self) -> Int { @sent_at.size }
+
+// Returns when a sender is next due to give up, which may be after the run has ended.
+pub fn Senders.next_time(self) -> Int? { (try @sent_at.first()).value + try @patience }
+
+// Sends the first copy of a new request, and returns the request's number.
+pub fn Senders.send(edit self, time: Ticks) -> Int {
+  request = @requests
+  @requests += 1
+  _ = @sent_at.put(request, time)
+  request
+}
+
+// Takes a reply that ended at this time.
+pub fn Senders.take_reply(edit self, request: Int, time: Ticks) {
+  if @sent_at.remove(request) is some(sent_at) {
+    @answered += 1
+    @record_wait(time - sent_at)
+  } else {
+    @stale += 1
+  }
+}
+
+// The sender that has waited longest gives up.
+pub fn Senders.give_up(edit self) {
+  patience = @patience else panic("only a sender with a patience gives up")
+  _ = @sent_at.pop_first() else panic("only a sender that's waiting gives up")
+  @gave_up += 1
+  @record_wait(patience)
+}
+
+fn Senders.record_wait(edit self, wait: Int) {
+  @total_wait += wait
+  @longest_wait = max(@longest_wait, wait)
+}
+
+// A wait runs from a request's first copy until it's answered, its sender gives up, or the run
+// ends. Both of these are none if there are no requests.
+pub fn Senders.mean_wait(self, end: Ticks) -> Int? {
+  var total = @total_wait
+  for (_, sent_at) in @sent_at.pairs() { total += end - sent_at }
+  rounded_mean(total, @requests)
+}
+
+pub fn Senders.worst_wait(self, end: Ticks) -> Int? {
+  if @requests == 0 { return none }
+  if @sent_at.first() is some(oldest) {
+    max(@longest_wait, end - oldest.value)
+  } else {
+    @longest_wait
+  }
+}
