@@ -6,7 +6,7 @@ import ./run_queue { RunQueue }
 import ./scenario { Policy, Positive, Scenario, Ticks }
 import ./sent { packets_sent }
 import ./timers { Timers }
-import ./traffic { Traffic }
+import ./traffic { Arrival, Traffic }
 
 type Kernel {
   end: Ticks,
@@ -124,7 +124,8 @@ fn Kernel.advance(edit self) -> Bool {
   claim if old @machine.now <= @end { @machine.now <= @end and (result or @machine.now == @end) }
 
   next_alarm = @alarms.next_time() else @end
-  next_timer = @sender_timers.first()?.time else @end
+  sender = @sender_timers.first()
+  next_timer = sender?.time else @end
   next_packet = @traffic.next_time()
   next_event = min(min(next_alarm, next_timer), min(next_packet, @end))  // The end is an event too.
   if next_event > @machine.now {
@@ -133,8 +134,8 @@ fn Kernel.advance(edit self) -> Bool {
     return false
   } else if next_event == next_alarm {
     @ring_alarm()
-  } else if next_event == next_timer {
-    @run_sender()
+  } else if sender is some(timer) and not @traffic.is_ahead_of(timer.time, timer.key) {
+    @run_sender(timer.key, timer.time)
   } else {
     @interrupt()
   }
@@ -153,10 +154,14 @@ fn Kernel.ring_alarm(edit self) {
   @schedule_if_runnable(alarm.receiver)
 }
 
-fn Kernel.run_sender(edit self) {
-  timer = @sender_timers.first() else panic("a sender is due")
-  @machine.give_up(timer.key)
-  @update_sender_timer(timer.key)
+// One of this receiver's senders resends or gives up, as it was due to at this time.
+fn Kernel.run_sender(edit self, id: Size, time: Ticks) {
+  if @machine.receivers[id].senders?.next_resend() == time {
+    @sort(Arrival { time, receiver: id, is_resent: true })
+  } else {
+    @machine.give_up(id)
+    @update_sender_timer(id)
+  }
 }
 
 fn Kernel.interrupt(edit self) {
@@ -170,6 +175,10 @@ fn Kernel.interrupt(edit self) {
   prove earlier.has_every_packet(arrival.receiver, arrival.time + 1)
   prove @traffic.packets_left(arrival.receiver, arrival.time + 1) >= 0
 
+  @sort(arrival)
+}
+
+fn Kernel.sort(edit self, arrival: Arrival) {
   @machine.sort(arrival, ticks: min(@sort_cost, @end - @machine.now))
   @update_sender_timer(arrival.receiver)
   @schedule_if_runnable(arrival.receiver)
@@ -181,6 +190,7 @@ fn Kernel.use_cpu(edit self, limit: Positive) {
 
   if @machine.first_in_backlog() is some(id) {
     @machine.process_backlog(limit)
+    @update_sender_timer(id)
     @schedule_if_runnable(id)
   } else if @run_queue.first() is some(id) {
     @run_receiver(id, limit)

@@ -148,6 +148,7 @@ fn totals(machine: Machine) -> List<model.Totals> {
     charged: receiver.charged,
     senders: receiver.senders.map(senders => model.SenderTotals {
       requests: senders.requests,
+      resent: senders.resent,
       answered: senders.answered,
       gave_up: senders.gave_up,
       waiting: senders.waiting(),

@@ -156,7 +156,7 @@ pub fn Machine.sort(edit self, arrival: Arrival, ticks: Ticks) {
   }
 
   is_backlog_full = @backlog.size == @backlog_capacity
-  is_queued = @receivers[arrival.receiver].admit(arrival.time, ticks, is_backlog_full)
+  is_queued = @receivers[arrival.receiver].admit(arrival, ticks, is_backlog_full)
   if is_queued and @policy is :eager { @backlog.push_back(arrival.receiver) }
 
   payer = if @policy is :lazy { some(arrival.receiver) } else { @last_to_run }

@@ -26,6 +26,7 @@ pub data Totals {
 
 pub data SenderTotals {
   requests: Int,
+  resent: Int,
   answered: Int,
   gave_up: Int,
   waiting: Int,
@@ -38,7 +39,13 @@ pub data Outcome { receivers: List<Totals>, idle_ticks: Int, uncharged_ticks: In
 
 type Packet { arrived_at: Int, request: Int, work_done: Int = 0 }
 
-type Request { sent_at: Int, answered_at: Int? = none, gave_up_at: Int? = none }
+type Request {
+  sent_at: Int,
+  resent: Int = 0,
+  is_acknowledged: Bool = false,
+  answered_at: Int? = none,
+  gave_up_at: Int? = none,
+}
 
 type Process {
   plan: ReceiverPlan,
@@ -165,6 +172,13 @@ fn Process.run_senders(edit self, now: Int) -> List<Int> {
     age = now - request.sent_at
     if @plan.patience == age and request.answered_at is none { request.gave_up_at = now }
     if age == 0 { copies.push(number) }
+    if request.is_acknowledged or request.gave_up_at is not none { continue }
+
+    // The copies go N, 3N, 7N and so on after the first.
+    if @plan.resend is some(n) and age == n * (2.pow(request.resent + 1) - 1) {
+      request.resent += 1
+      copies.push(number)
+    }
   }
 
   copies
@@ -220,7 +234,7 @@ fn Model.process_backlog(edit self, now: Int) {
   (_, packet) = @backlog.remove(0)
   if process.packets.size < process.plan.capacity {
     process.packets.push(packet)
-    process.check_deadline(packet, now)
+    process.acknowledge(packet, now)
   } else {
     process.totals.dropped += 1
     process.totals.wasted += 1
@@ -292,10 +306,11 @@ fn Process.process_one_tick(edit self, now: Int) {
   at = @packets.find_where(packet => packet.work_done < @plan.cost) else panic("nothing to process")
   @packets[at].work_done += 1
   @totals.processing_ticks += 1
-  if @packets[at].work_done == @plan.cost { @check_deadline(@packets[at], now) }
+  if @packets[at].work_done == @plan.cost { @acknowledge(@packets[at], now) }
 }
 
-fn Process.check_deadline(edit self, packet: Packet, now: Int) {
+fn Process.acknowledge(edit self, packet: Packet, now: Int) {
+  @requests[packet.request].is_acknowledged = true
   waited = now + 1 - packet.arrived_at
   if @plan.deadline is some(deadline) and waited <= deadline { @totals.in_time += 1 }
 }
@@ -316,11 +331,12 @@ fn Process.summary(self, end: Int) -> Totals {
 }
 
 fn Process.sender_summary(self, end: Int) -> SenderTotals? {
-  if @plan.patience is none { return none }
+  if @plan.resend is none and @plan.patience is none { return none }
 
   waits = @requests.map(each => (each.answered_at else each.gave_up_at else end) - each.sent_at)
   SenderTotals {
     requests: @requests.size,
+    resent: @requests.sum(request => request.resent),
     answered: @requests.count(request => request.answered_at is not none),
     gave_up: @requests.count(request => request.gave_up_at is not none),
     waiting: @requests.count(request => request.is_waiting()),

@@ -83,11 +83,12 @@ fn set_for_receiver(edit plan: ReceiverPlan, keyword: Str, value: Str) {
     "deadline" => plan.deadline = ticks(value)
     "helper" if value.is_empty() => plan.has_helper = true
     "helper" => fail expected("nothing after `helper`", value)
+    "resend" => plan.resend = positive(value)
     "patience" => plan.patience = positive(value)
     "script" => plan.script = script(value)
     "traffic" => plan.flows.append(flows(value))
     else => fail expected(
-      "priority, queue, cost, deadline, helper, patience, script, traffic or receiver",
+      "priority, queue, cost, deadline, helper, resend, patience, script, traffic or receiver",
       keyword,
     )
   }

@@ -14,6 +14,7 @@ const full = """
     cost 4
     deadline 0
     helper
+    resend 11
     patience 12
     script receive, compute 5,sleep 6 , reply
     traffic every 2..3 from 10 until 20
@@ -35,6 +36,7 @@ test "every setting is read" {
     cost: 4,
     deadline: 0,
     has_helper: true,
+    resend: 11,
     patience: 12,
     script: [:receive, :compute(5), :sleep(6), :reply],
     flows: [
@@ -57,6 +59,7 @@ test "what isn't set has the default that README.md gives" {
     cost: 10,
     deadline: none,
     has_helper: false,
+    resend: none,
     patience: none,
     script: [:receive, :reply],
     flows: [],
@@ -103,6 +106,7 @@ test "each number is accepted at both ends of its range, and refused just outsid
     ("receiver a\nqueue N", 1),
     ("receiver a\ncost N", 1),
     ("receiver a\ndeadline N", 0),
+    ("receiver a\nresend N", 1),
     ("receiver a\npatience N", 1),
     ("receiver a\nscript compute N", 1),
     ("receiver a\nscript sleep N", 1),

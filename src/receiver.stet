@@ -3,6 +3,7 @@ import ./inbox { Inbox, Packet }
 import ./scenario { Policy, Positive, ReceiverPlan, Ticks, max_number }
 import ./senders { Senders }
 import ./task { Task }
+import ./traffic { Arrival }
 
 // What a receiver does with its turn on the CPU. `help` is processing that its helper does.
 pub type Work = process | help | receive | compute(Positive) | reply
@@ -25,12 +26,13 @@ pub type Receiver {
   claim @inbox.delivered == @task.completed + Int(@task.request is not none)
 
 pub fn Receiver.new(plan: ReceiverPlan, policy: Policy) -> Receiver {
+  has_senders = plan.resend is not none or plan.patience is not none
   Receiver {
     name: plan.name,
     has_helper: plan.has_helper,
     inbox: Inbox(policy, plan.capacity, plan.cost, plan.deadline),
     task: Task(plan.script),
-    senders: if plan.patience is none { none } else { Senders(plan.patience) },
+    senders: if has_senders { Senders(plan.resend, plan.patience) } else { none },
   }
 }
 
@@ -75,10 +77,15 @@ pub fn Receiver.charge(edit self, ticks: Ticks) { @charged += ticks }
 
 // Takes an arrival from the interrupt handler, which spent `ticks` sorting it. Returns whether it
 // was queued.
-pub fn Receiver.admit(edit self, arrived_at: Ticks, ticks: Ticks, is_backlog_full: Bool) -> Bool {
+pub fn Receiver.admit(edit self, arrival: Arrival, ticks: Ticks, is_backlog_full: Bool) -> Bool {
   @sorting_ticks += ticks
-  request = if edit @senders is some(senders) { senders.send(arrived_at) } else { @inbox.arrived }
-  @inbox.admit(Packet { arrived_at, request }, is_backlog_full)
+  request = if edit @senders is some(senders) {
+    if arrival.is_resent { senders.resend() } else { senders.send(arrival.time) }
+  } else {
+    @inbox.arrived
+  }
+
+  @inbox.admit(Packet { arrived_at: arrival.time, request }, is_backlog_full)
 }
 
 pub fn Receiver.give_up(edit self) {
@@ -145,6 +152,7 @@ pub fn Receiver.perform(edit self, work: Work, now: Ticks, limit: Positive) -> T
 // Works on its oldest raw packet for at most `limit` ticks, and returns how many it used.
 pub fn Receiver.process(edit self, now: Ticks, limit: Positive) -> Ticks {
   ticks = min(@inbox.work_left(), limit)
-  @inbox.process(now, ticks)
+  kept = @inbox.process(now, ticks)
+  if edit @senders is some(senders) and kept is some(packet) { senders.acknowledge(packet.request) }
   ticks
 }

@@ -21,6 +21,7 @@ pub fn scenario_with(seed: Int, has_senders: Bool) -> Scenario {
   if not has_senders { return sample }
 
   for edit plan in sample.receivers {
+    if rng.chance(0.6) { plan.resend = rng.between(1, 20) }
     if rng.chance(0.6) { plan.patience = rng.between(1, 60) }
   }
 

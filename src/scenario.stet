@@ -44,6 +44,7 @@ pub data ReceiverPlan {
   cost: Positive = 10,      // The ticks that it takes to process one packet.
   deadline: Ticks? = none,  // How soon after its arrival a packet should have been processed.
   has_helper: Bool = false,
+  resend: Positive? = none,    // How long a sender first waits for an acknowledgment.
   patience: Positive? = none,  // How long a sender waits for an answer.
   script: Script = [:receive, :reply],
   flows: List<Flow> = [],

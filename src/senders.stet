@@ -1,15 +1,19 @@
-// The senders of one receiver's requests: when they give up, and how long they wait. A request
-// that's over is kept only in the totals.
+// The senders of one receiver's requests: when they resend, when they give up, and how long they
+// wait. A request that's over is kept only in the totals.
 import sorted { SortedMap }
 import ./scenario { Positive, Ticks }
 import ./task { rounded_mean }
+import ./timers { Timers }
 
 pub type Senders {
+  pub readonly first_gap: Positive?,  // The scenario's `resend`.
   pub readonly patience: Positive?,
   // When each request that's still waiting was first sent, by its number. All have the same
   // patience, so the first is the next to give up.
   sent_at: SortedMap<Int, Ticks> = SortedMap.new(),
+  resends: Timers = Timers(),  // When each request's next copy is due, if it has one.
   pub readonly requests: Int = 0,
+  pub readonly resent: Int = 0,
   pub readonly answered: Int = 0,
   pub readonly gave_up: Int = 0,
   pub readonly stale: Int = 0,
@@ -18,20 +22,48 @@ pub type Senders {
   longest_wait: Int = 0,
 }
 
-pub fn Senders.new(patience: Positive?) -> Senders { Senders { patience } }
+pub fn Senders.new(resend: Positive?, patience: Positive?) -> Senders {
+  Senders { first_gap: resend, patience }
+}
 
 pub fn Senders.waiting(self) -> Int { @sent_at.size }
 
-// Returns when a sender is next due to give up, which may be after the run has ended.
-pub fn Senders.next_time(self) -> Int? { (try @sent_at.first()).value + try @patience }
+// Returns when a sender is next due to resend or give up, which may be after the run has ended.
+pub fn Senders.next_time(self) -> Int? {
+  resend = @next_resend() else return @next_give_up()
+  min(resend, @next_give_up() else resend)
+}
+
+pub fn Senders.next_resend(self) -> Int? { @resends.first()?.time }
+
+fn Senders.next_give_up(self) -> Int? { (try @sent_at.first()).value + try @patience }
+
+// Returns when the next copy is due after one that's sent at `time`, or none if its sender would
+// have given up by then. Each gap is the first one plus all those before it, so the gaps double.
+fn Senders.copy_after(self, time: Int, sent_at: Ticks) -> Int? {
+  due = time + (time - sent_at) + try @first_gap
+  if @patience is some(patience) and due >= sent_at + patience { none } else { due }
+}
 
 // Sends the first copy of a new request, and returns the request's number.
 pub fn Senders.send(edit self, time: Ticks) -> Int {
   request = @requests
   @requests += 1
   _ = @sent_at.put(request, time)
+  @resends.set(request, @copy_after(time, sent_at: time))
   request
 }
+
+// Sends the copy that's due first, which is the oldest request's in a tie. Returns that request.
+pub fn Senders.resend(edit self) -> Int {
+  timer = @resends.first() else panic("a copy is due")
+  sent_at = @sent_at.get(timer.key) else panic("only a sender that's waiting resends")
+  @resent += 1
+  @resends.set(timer.key, @copy_after(timer.time, sent_at))
+  timer.key
+}
+
+pub fn Senders.acknowledge(edit self, request: Int) { @resends.set(request, none) }
 
 // Takes a reply that ended at this time.
 pub fn Senders.take_reply(edit self, request: Int, time: Ticks) {

@@ -25,7 +25,7 @@ test "senders give up on time while sorting has the CPU" {
 }
 
 test "waits cover every request, however it stands" {
-  var senders = Senders(patience: 10)
+  var senders = Senders(resend: none, patience: 10)
   expect senders.mean_wait(50) is none and senders.worst_wait(50) is none
   for time in [0, 8, 9] { _ = senders.send(time) }
   senders.give_up()
@@ -42,4 +42,64 @@ test "the longest waits don't overflow their total" {
   )
 
   expect senders.mean_wait(max_number) == patience and senders.worst_wait(max_number) == patience
+}
+
+// Has every copy go unacknowledged, and returns the time and the request of those resent before
+// `end`.
+fn Senders.copies_before(edit self, end: Int) -> List<(Int, Int)> {
+  var copies = List<(Int, Int)>()
+  while @next_resend() is some(time) and time < end { copies.push((time, @resend())) }
+  copies
+}
+
+test "the gap doubles, and the oldest request's copy goes first" {
+  var senders = Senders(resend: 10, patience: none)
+  for time in [0, 20] { _ = senders.send(time) }
+  expect senders.copies_before(100) == [(10, 0), (30, 0), (30, 1), (50, 1), (70, 0), (90, 1)]
+}
+
+test "no copy is sent as its sender gives up, or as the run ends" {
+  never_reads = "receiver a\nresend 10\ncost 999\ntraffic at 0"
+  expect senders_after("{never_reads}\npatience 30").resent == 1
+  expect senders_after("{never_reads}\npatience 31").resent == 2
+  expect senders_after("ticks 30\n{never_reads}").resent == 1
+  expect senders_after("ticks 31\n{never_reads}").resent == 2
+}
+
+test "an acknowledgment that comes just as a copy is due prevents it" {
+  expect senders_after("receiver a\nresend 11\ntraffic at 0").resent == 0
+  senders = senders_after("receiver a\nresend 10\ntraffic at 0")
+  expect senders.resent == 1 and senders.counts() == [1, 0, 0, 1]
+}
+
+test "a sender that's been acknowledged still gives up" {
+  senders = senders_after(
+    "receiver a\nhelper\nresend 20\npatience 50\nscript sleep 99, receive, reply\ntraffic at 0"
+  )
+
+  expect senders.resent == 0 and senders.counts() == [0, 1, 0, 1]
+}
+
+test "copies go on to the end of the longest run, without an overflow" {
+  (gap, copies) = each((1, 59), (max_number - 1, 1), (max_number, 0))
+  text = "ticks {max_number}\nreceiver a\ncost {max_number}\nresend {gap}\ntraffic at 0"
+  expect senders_after(text).resent == copies
+}
+
+test "requests that are over leave nothing behind, even after one that waits for good" {
+  // The second request finds the queue full.
+  senders = senders_after("""
+    ticks 10_000
+    receiver a
+      queue 1
+      resend {max_number}
+      patience {max_number}
+      traffic at 0
+      traffic every 50
+    """)
+
+  expect senders.counts() == [200, 0, 1, 0]
+  var resends = copy senders.resends
+  resends.set(1, none)
+  expect resends.first() is none
 }

@@ -1,10 +1,11 @@
-// Merges a scenario's flows into one sequence of arrivals, which it makes as they're needed. It
-// knows nothing of the kernel, so both kernels get the same packets.
+// Merges a scenario's flows into one sequence of arrivals, which it makes as they're needed. They
+// are the first copies of requests. It knows nothing of the kernel, so both kernels get the same
+// ones.
 import random
 import ./scenario { Flow, Scenario, Ticks }
 import ./sent { packets_from, packets_in_flows, packets_sent, seeds_after }
 
-pub data Arrival { time: Ticks, receiver: Size }
+pub data Arrival { time: Ticks, receiver: Size, is_resent: Bool = false }
 
 // One flow. `next_time` is when its next packet is due, even if that's too late to arrive.
 type Source { flow: Flow, receiver: Size, rng: random.Rng, next_time: ProofOnly<Int> }
@@ -103,6 +104,12 @@ pub fn Traffic.next_time(self) -> Ticks {
   }
 
   @due.peek()?.time else @end
+}
+
+// Whether the next arrival is before this time, or is at it and for an earlier receiver.
+pub fn Traffic.is_ahead_of(self, time: Int, receiver: Int) -> Bool {
+  due = @due.peek() else return false
+  due.time < time or (due.time == time and @sources[due.source].receiver < receiver)
 }
 
 pub Traffic is Iterator {
