@@ -1,4 +1,4 @@
-// Sets the two kernels' results side by side, in three tables.
+// Sets the two kernels' results side by side, in three tables, and a fourth for any senders.
 import unicode { Align }
 import ./machine { Machine }
 import ./receiver { Receiver }
@@ -13,6 +13,10 @@ const request_headings: Row = [
 const packet_headings: Row = ["arrived", "delivered", "dropped", "queued", "processing", "wasted"]
 const tick_headings: Row = ["sort", "process", "help", "script", "used", "charged"]
 
+const sender_headings: Row = [
+  "requests", "resent", "answered", "gave up", "waiting", "mean wait", "worst wait", "stale",
+]
+
 pub fn compare(lazy: Machine, eager: Machine) -> Text {
   // The comparison is fair: each kernel has run the same scenario to its end.
   proved require lazy.policy is :lazy and eager.policy is :eager
@@ -25,7 +29,10 @@ pub fn compare(lazy: Machine, eager: Machine) -> Text {
   var ticks = rows("TICKS", tick_headings, lazy, eager, tick_figures)
   ticks.push(row("(idle)", lazy, idle_figures(lazy)))
   ticks.push(row("", eager, idle_figures(eager)))
-  "{layout(requests)}\n{layout(packets)}\n{layout(ticks)}"
+  var report = "{layout(requests)}\n{layout(packets)}\n{layout(ticks)}"
+  senders = rows("SENDERS", sender_headings, lazy, eager, each => sender_figures(each, lazy.now))
+  if senders.size > 1 { report.add("\n{layout(senders)}") }
+  report
 }
 
 // The delays cover only completed requests, so without the longest wait, a kernel that had stopped
@@ -63,12 +70,27 @@ fn tick_figures(receiver: Receiver) -> List<Int?> {
   ]
 }
 
+// A receiver with neither `resend` nor `patience` has none.
+fn sender_figures(receiver: Receiver, end: Ticks) -> List<Int?> {
+  senders = receiver.senders else return []
+  [
+    senders.requests,
+    senders.resent,
+    senders.answered,
+    senders.gave_up,
+    senders.waiting(),
+    senders.mean_wait(end),
+    senders.worst_wait(end),
+    senders.stale,
+  ]
+}
+
 // With this row, the last two columns each add up to the length of the run.
 fn idle_figures(machine: Machine) -> List<Int?> {
   [none, none, none, none, machine.idle_ticks, machine.uncharged_ticks]
 }
 
-// Returns the headings, and then a row for each receiver under each kernel.
+// Returns the headings, and then a row under each kernel for each receiver that has any figures.
 fn rows(
   title: Str,
   headings: Row,
@@ -79,7 +101,9 @@ fn rows(
   labels: Row = [title, "kernel"]
   var all: List<Row> = [labels + headings]
   for id, receiver in lazy.receivers {
-    all.push(row(receiver.name, lazy, figures(receiver)))
+    lazy_figures = figures(receiver)
+    if lazy_figures.is_empty() { continue }
+    all.push(row(receiver.name, lazy, lazy_figures))
     all.push(row("", eager, figures(eager.receivers[id])))
   }
 

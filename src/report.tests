@@ -14,7 +14,7 @@ fn report_of(scenario: Scenario) -> Text {
   compare(kernel.run(scenario, :lazy), kernel.run(scenario, :eager))
 }
 
-// Reads a receiver's figures back from all three tables, each with the heading that's above it.
+// Reads a receiver's figures back from all the tables, each with the heading that's above it.
 fn printed(report: Str, name: Str, policy: Policy) -> List<Figure> {
   var figures = List<Figure>(), headings = List<Text>(), owner = ""
   for line in report.lines().filter(each => not each.is_empty()) {
@@ -32,7 +32,7 @@ fn printed(report: Str, name: Str, policy: Policy) -> List<Figure> {
 }
 
 fn expected_figures(totals: model.Totals, has_deadline: Bool) -> List<Figure> {
-  [
+  figures: List<Figure> = [
     ("completed", totals.completed),
     ("mean delay", totals.mean_delay),
     ("worst delay", totals.worst_delay),
@@ -51,6 +51,20 @@ fn expected_figures(totals: model.Totals, has_deadline: Bool) -> List<Figure> {
     ("used", totals.sorting_ticks + totals.processing_ticks + totals.script_ticks),
     ("charged", totals.charged),
   ]
+
+  senders = totals.senders else return figures
+  sender_figures: List<Figure> = [
+    ("requests", senders.requests),
+    ("resent", senders.resent),
+    ("answered", senders.answered),
+    ("gave up", senders.gave_up),
+    ("waiting", senders.waiting),
+    ("mean wait", senders.mean_wait),
+    ("worst wait", senders.worst_wait),
+    ("stale", senders.stale),
+  ]
+
+  figures + sender_figures
 }
 
 test "a run that ends partway through a packet shows it under processing, and the rest as queued" {
@@ -60,7 +74,7 @@ test "a run that ends partway through a packet shows it under processing, and th
 }
 
 test "each of the model's figures is printed in its own row, under its own heading" {
-  scenario = samples.scenario(seed: each(0..200))
+  scenario = samples.scenario_with(seed: each(0..200), has_senders: each(false, true))
   report = report_of(scenario)
   for policy in Policy.all {
     outcome = model.run(scenario, policy)
