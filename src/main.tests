@@ -74,3 +74,332 @@ test "a reader that goes away ends the tool with 141" with scenarios {
     expect process.wait_for_exit(1m) == 141
   })
 }
+
+fn expect_report(scenario: Str, expected: Str) {
+  with_tool(() => {
+    expect run_command("", input: scenario) == CommandResult { stdout: expected }
+  })
+}
+
+test "a dropped or wasted request is sent again, and waits from its first copy" with scenarios {
+  scenario = """
+    ticks 100
+    sort 0
+    receiver editors
+      queue 1
+      cost 2
+      resend 30
+      script sleep 10, receive, reply
+      traffic at 0 1
+    """
+
+  expected = """
+    REQUESTS  kernel  completed  mean delay  worst delay  oldest waiting  in time
+    editors   lazy            2           9           14               -        -
+              eager           2           8           12               -        -
+
+    PACKETS  kernel  arrived  delivered  dropped  queued  processing  wasted
+    editors  lazy          3          2        1       0           0       0
+             eager         3          2        1       0           0       1
+
+    TICKS    kernel  sort  process  help  script  used  charged
+    editors  lazy       0        4     0       4     8        8
+             eager      0        6     0       4    10        4
+    (idle)   lazy       -        -     -       -    92       92
+             eager      -        -     -       -    90       96
+
+    SENDERS  kernel  requests  resent  answered  gave up  waiting  mean wait  worst wait  stale
+    editors  lazy           2       1         2        0        0         24          34      0
+             eager          2       1         2        0        0         23          34      0
+
+    """
+
+  expect_report(scenario, expected)
+}
+
+test "a helper's acknowledgment saves the copies that an unhelped receiver replies to in vain"
+    with scenarios {
+  scenario = """
+    ticks 100
+    sort 0
+    receiver helped
+      priority 1
+      cost 4
+      helper
+      resend 4
+      script sleep 20, receive, reply
+      traffic at 0
+    receiver alone
+      cost 4
+      resend 4
+      script sleep 20, receive, reply
+      traffic at 0
+    """
+
+  expected = """
+    REQUESTS  kernel  completed  mean delay  worst delay  oldest waiting  in time
+    helped    lazy            1          22           22               -        -
+              eager           1          22           22               -        -
+    alone     lazy            3          49           68               -        -
+              eager           2          33           42               -        -
+
+    PACKETS  kernel  arrived  delivered  dropped  queued  processing  wasted
+    helped   lazy          1          1        0       0           0       0
+             eager         1          1        0       0           0       0
+    alone    lazy          3          3        0       0           0       0
+             eager         2          2        0       0           0       0
+
+    TICKS   kernel  sort  process  help  script  used  charged
+    helped  lazy       0        0     4       2     6        6
+            eager      0        4     0       2     6        2
+    alone   lazy       0       12     0       6    18       18
+            eager      0        8     0       4    12        4
+    (idle)  lazy       -        -     -       -    76       76
+            eager      -        -     -       -    82       94
+
+    SENDERS  kernel  requests  resent  answered  gave up  waiting  mean wait  worst wait  stale
+    helped   lazy           1       0         1        0        0         22          22      0
+             eager          1       0         1        0        0         22          22      0
+    alone    lazy           1       2         1        0        0         28          28      2
+             eager          1       1         1        0        0         24          24      1
+
+    """
+
+  expect_report(scenario, expected)
+}
+
+test "SENDERS has rows only for receivers with a setting, even those with no requests"
+    with scenarios {
+  scenario = """
+    ticks 100
+    receiver just
+      cost 3
+      patience 6
+      traffic at 0
+    receiver late
+      cost 3
+      patience 5
+      traffic at 20
+    receiver plain
+      traffic at 40
+    receiver quiet
+      resend 1_000_000_000_000_000_000
+      patience 1_000_000_000_000_000_000
+    """
+
+  expected = """
+    REQUESTS  kernel  completed  mean delay  worst delay  oldest waiting  in time
+    just      lazy            1           6            6               -        -
+              eager           1           6            6               -        -
+    late      lazy            1           6            6               -        -
+              eager           1           6            6               -        -
+    plain     lazy            1          13           13               -        -
+              eager           1          13           13               -        -
+    quiet     lazy            0           -            -               -        -
+              eager           0           -            -               -        -
+
+    PACKETS  kernel  arrived  delivered  dropped  queued  processing  wasted
+    just     lazy          1          1        0       0           0       0
+             eager         1          1        0       0           0       0
+    late     lazy          1          1        0       0           0       0
+             eager         1          1        0       0           0       0
+    plain    lazy          1          1        0       0           0       0
+             eager         1          1        0       0           0       0
+    quiet    lazy          0          0        0       0           0       0
+             eager         0          0        0       0           0       0
+
+    TICKS   kernel  sort  process  help  script  used  charged
+    just    lazy       1        3     0       2     6        6
+            eager      1        3     0       2     6        2
+    late    lazy       1        3     0       2     6        6
+            eager      1        3     0       2     6        2
+    plain   lazy       1       10     0       2    13       13
+            eager      1       10     0       2    13        2
+    quiet   lazy       0        0     0       0     0        0
+            eager      0        0     0       0     0        0
+    (idle)  lazy       -        -     -       -    75       75
+            eager      -        -     -       -    75       94
+
+    SENDERS  kernel  requests  resent  answered  gave up  waiting  mean wait  worst wait  stale
+    just     lazy           1       0         1        0        0          6           6      0
+             eager          1       0         1        0        0          6           6      0
+    late     lazy           1       0         0        1        0          5           5      1
+             eager          1       0         0        1        0          5           5      1
+    quiet    lazy           0       0         0        0        0          -           -      0
+             eager          0       0         0        0        0          -           -      0
+
+    """
+
+  expect_report(scenario, expected)
+}
+
+test "senders who are never heard resend until they give up or the run ends" with scenarios {
+  scenario = """
+    ticks 100
+    sort 0
+    backlog 1
+    receiver hog
+      priority 1
+      cost 1_000
+      traffic at 0
+    receiver editors
+      queue 2
+      resend 10
+      patience 70
+      traffic at 0 29 30 90
+    """
+
+  expected = """
+    REQUESTS  kernel  completed  mean delay  worst delay  oldest waiting  in time
+    hog       lazy            0           -            -             100        -
+              eager           0           -            -             100        -
+    editors   lazy            0           -            -             100        -
+              eager           0           -            -               -        -
+
+    PACKETS  kernel  arrived  delivered  dropped  queued  processing  wasted
+    hog      lazy          1          0        0       0           1       0
+             eager         1          0        0       0           1       0
+    editors  lazy         10          0        8       2           0       0
+             eager        10          0       10       0           0       0
+
+    TICKS    kernel  sort  process  help  script  used  charged
+    hog      lazy       0      100     0       0   100      100
+             eager      0      100     0       0   100        0
+    editors  lazy       0        0     0       0     0        0
+             eager      0        0     0       0     0        0
+    (idle)   lazy       -        -     -       -     0        0
+             eager      -        -     -       -     0      100
+
+    SENDERS  kernel  requests  resent  answered  gave up  waiting  mean wait  worst wait  stale
+    editors  lazy           4       6         0        2        2         55          70      0
+             eager          4       6         0        2        2         55          70      0
+
+    """
+
+  expect_report(scenario, expected)
+}
+
+test "a resent copy arrives before a new request, and has its own deadline" with scenarios {
+  scenario = """
+    ticks 40
+    sort 0
+    backlog 1
+    receiver editors
+      queue 1
+      cost 3
+      deadline 3
+      resend 9
+      patience 15
+      traffic at 0 1 10
+    """
+
+  expected = """
+    REQUESTS  kernel  completed  mean delay  worst delay  oldest waiting  in time
+    editors   lazy            3           5            5               -        3
+              eager           3           5            5               -        3
+
+    PACKETS  kernel  arrived  delivered  dropped  queued  processing  wasted
+    editors  lazy          5          3        2       0           0       0
+             eager         5          3        2       0           0       0
+
+    TICKS    kernel  sort  process  help  script  used  charged
+    editors  lazy       0        9     0       6    15       15
+             eager      0        9     0       6    15        6
+    (idle)   lazy       -        -     -       -    25       25
+             eager      -        -     -       -    25       34
+
+    SENDERS  kernel  requests  resent  answered  gave up  waiting  mean wait  worst wait  stale
+    editors  lazy           3       2         3        0        0         11          14      0
+             eager          3       2         3        0        0         11          14      0
+
+    """
+
+  expect_report(scenario, expected)
+}
+
+test "in a wildfire, the eager kernel's editors resend and give up" with scenarios {
+  scenario = """
+    ticks 100_000
+    sort 2
+    receiver readers
+      priority 1
+      queue 32
+      cost 40
+      patience 3_000
+      script receive, compute 60, reply
+      traffic every 500
+      traffic every 30 from 20_000 until 80_000
+    receiver editors
+      priority 2
+      queue 8
+      cost 40
+      deadline 500
+      helper
+      resend 1_000
+      patience 30_000
+      script receive, compute 400, sleep 2_000, reply
+      traffic every 6_000
+      traffic every 13_100 from 700
+    receiver maps
+      priority 1
+      script compute 5_000, sleep 15_000
+    """
+
+  expected = """
+    REQUESTS  kernel  completed  mean delay  worst delay  oldest waiting  in time
+    readers   lazy          489       4,417        8,664               -        -
+              eager         105      20,474       67,754               -        -
+    editors   lazy           25       2,773        4,754               -       25
+              eager          12      22,448       64,947          18,800       11
+    maps      lazy            0           -            -               -        -
+              eager           0           -            -               -        -
+
+    PACKETS  kernel  arrived  delivered  dropped  queued  processing  wasted
+    readers  lazy      2,200        489    1,711       0           0       0
+             eager     2,200        105    2,095       0           0   1,425
+    editors  lazy         25         25        0       0           0       0
+             eager        78         13       59       6           0       0
+    maps     lazy          0          0        0       0           0       0
+             eager         0          0        0       0           0       0
+
+    TICKS    kernel   sort  process  help  script    used  charged
+    readers  lazy    4,400   19,560     0  30,318  54,278   54,278
+             eager   4,400   61,200     0   6,510  72,110    7,014
+    editors  lazy       50      720   280  10,050  11,100   11,100
+             eager     156      760     0   5,225   6,141    5,603
+    maps     lazy        0        0     0  20,000  20,000   20,000
+             eager       0        0     0  10,000  10,000   11,176
+    (idle)   lazy        -        -     -       -  14,622   14,622
+             eager       -        -     -       -  11,749   76,207
+
+    SENDERS  kernel  requests  resent  answered  gave up  waiting  mean wait  worst wait  stale
+    readers  lazy       2,200       0        97    2,103        0      2,898       3,000    392
+             eager      2,200       0        66    2,134        0      2,921       3,000     39
+    editors  lazy          25       0        25        0        0      2,773       4,754      0
+             eager         25      53         8       12        5     20,105      30,000      4
+
+    """
+
+  with_tool(() => {
+    write_file("fire.txt", scenario)
+    expect run_command("fire.txt") == CommandResult { stdout: expected }
+  })
+}
+
+test "a mistake in resend or patience is refused like any other" with scenarios {
+  (input, message) = each(
+    (
+      "receiver editors\n  patience 5\n  resend 0\n",
+      "line 3: expected a whole number from 1 to 10^18, but found `0`",
+    ),
+    (
+      "receiver editors\n  patience 5\n  resend 2\n  patience 6\n",
+      "line 4: `patience` is given twice",
+    ),
+  )
+
+  with_tool(() => {
+    expect run_command("", input)
+      == CommandResult { exit_code: 1, stderr: "receivers: {message}\n" }
+  })
+}
