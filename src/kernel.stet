@@ -1,5 +1,8 @@
 // Decides what the CPU does next. It jumps from one event to the next, so the time that a run takes
 // depends on how much happens in it and not on its ticks.
+//
+// What's marked `inline`, here and in what it calls, keeps an event within one function. Without
+// that, a run with no senders is about a quarter slower.
 import ./alarms { Alarms }
 import ./machine { Machine }
 import ./run_queue { RunQueue }
@@ -124,8 +127,7 @@ fn Kernel.advance(edit self) -> Bool {
   claim if old @machine.now <= @end { @machine.now <= @end and (result or @machine.now == @end) }
 
   next_alarm = @alarms.next_time() else @end
-  sender = @sender_timers.first()
-  next_timer = sender?.time else @end
+  next_timer = @sender_timers.next_time
   next_packet = @traffic.next_time()
   next_event = min(min(next_alarm, next_timer), min(next_packet, @end))  // The end is an event too.
   if next_event > @machine.now {
@@ -134,7 +136,9 @@ fn Kernel.advance(edit self) -> Bool {
     return false
   } else if next_event == next_alarm {
     @ring_alarm()
-  } else if sender is some(timer) and not @traffic.is_ahead_of(timer.time, timer.key) {
+  } else if next_event == next_timer
+      and @sender_timers.first() is some(timer)
+      and not @traffic.is_ahead_of(timer.time, timer.key) {
     @run_sender(timer.key, timer.time)
   } else {
     @interrupt()
@@ -164,7 +168,7 @@ fn Kernel.run_sender(edit self, id: Size, time: Ticks) {
   }
 }
 
-fn Kernel.interrupt(edit self) {
+inline fn Kernel.interrupt(edit self) {
   proved require @is_consistent() and @traffic.next_time() <= @machine.now
   claim @is_consistent()
 
@@ -178,13 +182,13 @@ fn Kernel.interrupt(edit self) {
   @sort(arrival)
 }
 
-fn Kernel.sort(edit self, arrival: Arrival) {
+inline fn Kernel.sort(edit self, arrival: Arrival) {
   @machine.sort(arrival, ticks: min(@sort_cost, @end - @machine.now))
   @update_sender_timer(arrival.receiver)
   @schedule_if_runnable(arrival.receiver)
 }
 
-fn Kernel.use_cpu(edit self, limit: Positive) {
+inline fn Kernel.use_cpu(edit self, limit: Positive) {
   proved require @is_consistent() and @machine.is_quiet_until(@machine.now + limit)
   claim @is_consistent()
 
@@ -199,7 +203,7 @@ fn Kernel.use_cpu(edit self, limit: Positive) {
   }
 }
 
-fn Kernel.run_receiver(edit self, id: Size, limit: Positive) {
+inline fn Kernel.run_receiver(edit self, id: Size, limit: Positive) {
   proved require @is_consistent() and @machine.is_quiet_until(@machine.now + limit)
   proved require @run_queue.first() == id and @machine.first_in_backlog() is none
   claim @is_consistent()
@@ -221,7 +225,7 @@ fn Kernel.run_receiver(edit self, id: Size, limit: Positive) {
   @run_queue.spend(ticks, has_work: @machine.receivers[id].next_work() is not none)
 }
 
-fn Kernel.schedule_if_runnable(edit self, id: Size) {
+inline fn Kernel.schedule_if_runnable(edit self, id: Size) {
   if @machine.receivers[id].next_work() is not none { @run_queue.join(id) }
 }
 
@@ -230,7 +234,7 @@ fn Kernel.update_sender_timer(edit self, id: Size) {
 }
 
 // A sleep that outlasts the run needs no alarm.
-fn Kernel.set_alarm_if_asleep(edit self, id: Size, since: Ticks) {
+inline fn Kernel.set_alarm_if_asleep(edit self, id: Size, since: Ticks) {
   proved require not @alarms.times.has(id)
 
   if @machine.receivers[id].task.step() is :sleep(length) and since + length < @end {

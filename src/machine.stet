@@ -130,7 +130,7 @@ pub fn Machine.new(scenario: Scenario, policy: Policy) -> Machine {
 }
 
 // The interrupt handler, which takes `ticks` to sort an arrival into a queue.
-pub fn Machine.sort(edit self, arrival: Arrival, ticks: Ticks) {
+pub inline fn Machine.sort(edit self, arrival: Arrival, ticks: Ticks) {
   proved require @is_next_packet(arrival)
   proved require ticks == min(@scenario.sort_cost, @scenario.ticks - @now)
 
@@ -180,7 +180,7 @@ pub fn Machine.process_backlog(edit self, limit: Positive) {
 }
 
 // Gives a receiver the CPU for at most `limit` ticks, and returns how many it used.
-pub fn Machine.dispatch(edit self, id: Size, work: Work, limit: Positive) -> Ticks {
+pub inline fn Machine.dispatch(edit self, id: Size, work: Work, limit: Positive) -> Ticks {
   proved require id < @receivers.size and @receivers[id].next_work() == work
   proved require @is_quiet_until(@now + limit) and not @is_outranked(id)
   proved require @first_in_backlog() is none

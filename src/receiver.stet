@@ -13,7 +13,8 @@ pub type Receiver {
   pub readonly has_helper: Bool,
   pub readonly inbox: Inbox,
   pub readonly task: Task,
-  pub readonly senders: Senders?,  // They're followed only if the scenario has a setting for them.
+  // They're followed only if the scenario has a setting for them.
+  pub readonly senders: Box<Senders>?,
   pub readonly sorting_ticks: Int = 0,
   pub readonly helper_ticks: Int = 0,  // The part of the processing that the helper did.
   pub readonly script_ticks: Int = 0,
@@ -32,7 +33,7 @@ pub fn Receiver.new(plan: ReceiverPlan, policy: Policy) -> Receiver {
     has_helper: plan.has_helper,
     inbox: Inbox(policy, plan.capacity, plan.cost, plan.deadline),
     task: Task(plan.script),
-    senders: if has_senders { Senders(plan.resend, plan.patience) } else { none },
+    senders: if has_senders { Box.of(Senders(plan.resend, plan.patience)) } else { none },
   }
 }
 
@@ -77,7 +78,12 @@ pub fn Receiver.charge(edit self, ticks: Ticks) { @charged += ticks }
 
 // Takes an arrival from the interrupt handler, which spent `ticks` sorting it. Returns whether it
 // was queued.
-pub fn Receiver.admit(edit self, arrival: Arrival, ticks: Ticks, is_backlog_full: Bool) -> Bool {
+pub inline fn Receiver.admit(
+  edit self,
+  arrival: Arrival,
+  ticks: Ticks,
+  is_backlog_full: Bool,
+) -> Bool {
   @sorting_ticks += ticks
   request = if edit @senders is some(senders) {
     if arrival.is_resent { senders.resend() } else { senders.send(arrival.time) }
@@ -125,7 +131,7 @@ pub fn Receiver.next_work(self) -> Work? {
 }
 
 // Does what `next_work` returned for at most `limit` ticks, and returns how many it used.
-pub fn Receiver.perform(edit self, work: Work, now: Ticks, limit: Positive) -> Ticks {
+pub inline fn Receiver.perform(edit self, work: Work, now: Ticks, limit: Positive) -> Ticks {
   claim @ticks_used() == old @ticks_used() + result and result <= limit
 
   var ticks: Ticks = 1

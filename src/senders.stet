@@ -1,5 +1,6 @@
 // The senders of one receiver's requests: when they resend, when they give up, and how long they
 // wait. A request that's over is kept only in the totals.
+import hint
 import sorted { SortedMap }
 import ./scenario { Positive, Ticks }
 import ./task { rounded_mean }
@@ -30,6 +31,8 @@ pub fn Senders.waiting(self) -> Int { @sent_at.size }
 
 // Returns when a sender is next due to resend or give up, which may be after the run has ended.
 pub fn Senders.next_time(self) -> Int? {
+  hint.no_inline()  // Inlined in the kernel's loop, it would slow down runs with no senders.
+
   resend = @next_resend() else return @next_give_up()
   min(resend, @next_give_up() else resend)
 }
@@ -47,6 +50,8 @@ fn Senders.copy_after(self, time: Int, sent_at: Ticks) -> Int? {
 
 // Sends the first copy of a new request, and returns the request's number.
 pub fn Senders.send(edit self, time: Ticks) -> Int {
+  hint.no_inline()  // As in `next_time`.
+
   request = @requests
   @requests += 1
   _ = @sent_at.put(request, time)

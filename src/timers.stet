@@ -8,6 +8,8 @@ pub data Timer { time: Int, key: Int }
 pub type Timers {
   times: SortedMap<Int, Int> = SortedMap.new(),
   by_time: SortedMap<(Int, Int), ()> = SortedMap.new(),
+  // When the first is due, or the largest Int if there's none. The kernel reads it at every event.
+  pub readonly next_time: Int = Int.max_value(),
 }
 
 pub fn Timers.new() -> Timers { Timers {} }
@@ -24,4 +26,5 @@ pub fn Timers.set(edit self, key: Int, time: Int?) {
   if earlier == time { return }
   if earlier is some(due) { _ = @by_time.remove((due, key)) }
   if time is some(due) { _ = @by_time.put((due, key), ()) }
+  @next_time = @by_time.first()?.key.0 else Int.max_value()
 }

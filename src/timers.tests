@@ -10,10 +10,11 @@ test "each key's latest timer is due once, by time and then by key" (changes: Li
 
   var due = List<(Int, Int)>()
   while timers.first() is some(timer) {
+    expect timers.next_time == timer.time
     due.push((timer.time, timer.key))
     timers.set(timer.key, none)
   }
 
   expect due == latest.filter_map((key, time) => (try time, key)).sorted()
-  expect timers.times.is_empty()
+  expect timers.times.is_empty() and timers.next_time == Int.max_value()
 }

@@ -113,7 +113,7 @@ pub fn Traffic.is_ahead_of(self, time: Int, receiver: Int) -> Bool {
 }
 
 pub Traffic is Iterator {
-  fn next(edit self) -> Arrival? {
+  inline fn next(edit self) -> Arrival? {
     claim @end == old @end and @next_time() >= old @next_time()
     claim (result is none) == (old @next_time() == @end)
 
