@@ -16,5 +16,5 @@ test "each key's latest timer is due once, by time and then by key" (changes: Li
   }
 
   expect due == latest.filter_map((key, time) => (try time, key)).sorted()
-  expect timers.times.is_empty() and timers.next_time == Int.max_value()
+  expect timers.by_key.is_empty() and timers.next_time == Int.max_value()
 }
