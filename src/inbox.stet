@@ -20,7 +20,11 @@ pub type Inbox {
   pub readonly wasted: Int = 0,   // The dropped packets that had already been processed.
   pub readonly in_time: Int = 0,  // The packets that were processed by their deadline.
   pub readonly processing_ticks: Int = 0,
+  // The requests of which a copy has been processed and kept.
+  pub readonly acknowledged: ProofOnly<SpecSet<Int>> = proof_only(SpecSet<Int>()),
 }
+  claim every packet in @ready { @acknowledged.has(packet.request) }
+  claim every method { @acknowledged.has_all(old @acknowledged) }
   claim @arrived == @delivered + @dropped + @raw.size + @ready.size
   claim @delivered >= 0 and 0 <= @wasted <= @dropped
   claim if @policy is :lazy { @raw.size + @ready.size <= @capacity and @wasted == 0 }
@@ -79,6 +83,9 @@ pub fn Inbox.work_left(self) -> Int { @cost - @progress }
 // Queues an arrival or drops it, and returns whether it was queued. The eager kernel's raw packets
 // wait in a backlog that all receivers share, so it's that backlog which has to have room.
 pub fn Inbox.admit(edit self, packet: Packet, is_backlog_full: Bool = false) -> Bool {
+  // Nobody sends a copy after being acknowledged.
+  proved require not @acknowledged.has(packet.request)
+
   claim @arrived == old @arrived + 1 and @dropped == old @dropped + Int(not result)
   claim if @policy is :lazy { result == not (old self).is_full() }
   claim @processing_ticks == old @processing_ticks
@@ -112,6 +119,7 @@ pub fn Inbox.process(edit self, now: Ticks, ticks: Positive) -> ignorable Packet
   }
 
   @ready.push_back(packet)
+  @acknowledged = proof_only(@acknowledged.with_key(packet.request))
   if @deadline is some(deadline) and now + ticks <= packet.arrived_at + deadline { @in_time += 1 }
   packet
 }
@@ -125,6 +133,13 @@ pub fn Inbox.deliver(edit self) -> Packet {
 }
 
 pub spec fn Inbox.is_full(self) -> Bool { @arrived - @delivered - @dropped == @capacity }
+
+// Whether all the packets that it has processed and kept, or may yet, are for requests below this.
+pub spec fn Inbox.has_requests_below(self, limit: Int) -> Bool {
+  (every packet in @raw { packet.request < limit }) and every request: Int {
+    if @acknowledged.has(request) { request < limit }
+  }
+}
 
 pub spec fn Inbox.raw_count(self) -> Int { @raw.size }
 

@@ -29,7 +29,8 @@ spec fn Kernel.is_consistent(self) -> Bool {
       every time: Int { @has_every_packet(id, time) }
     })
     and @has_all_work_queued()
-    and every id: Size { @has_right_alarm(id) }
+    and (every id: Size { @has_right_alarm(id) })
+    and every id: Int { @has_right_sender_timer(id) }
 }
 
 // Each packet of the scenario has reached its inbox or is still to come. Those that have reached it
@@ -38,7 +39,7 @@ spec fn Kernel.is_consistent(self) -> Bool {
 spec fn Kernel.has_every_packet(self, id: Size, time: Int) -> Bool {
   receiver = @machine.receivers.get(id) else return @traffic.packets_left(id, time) == 0
   sent = packets_sent(@machine.scenario, id, time)
-  known = receiver.inbox.arrived + @traffic.packets_left(id, time)
+  known = receiver.requests() + @traffic.packets_left(id, time)
   if time > min(@machine.now, @traffic.next_time()) or time >= @end {
     sent == known
   } else {
@@ -55,6 +56,11 @@ spec fn Kernel.has_right_alarm(self, id: Size) -> Bool {
   }
 }
 
+// A receiver has a timer just if one of its senders is due to act, and it's for that time.
+spec fn Kernel.has_right_sender_timer(self, id: Int) -> Bool {
+  @sender_timers.times.get(id) == @machine.receivers.get(id)?.senders?.next_time()
+}
+
 // Every receiver that has work is in the run queue, with the priority that the scenario gave it.
 spec fn Kernel.has_all_work_queued(self) -> Bool {
   @run_queue.priorities() == @machine.scenario.receivers.map(plan => plan.priority)
@@ -68,9 +74,9 @@ pub fn run(scenario: Scenario, policy: Policy) -> Machine {
   claim result.policy == policy and result.now == scenario.ticks
   claim identical(result.scenario, scenario)
 
-  // Whichever the kernel, each inbox has had just as many arrivals as the scenario sent to it.
+  // Whichever the kernel, each receiver has had just as many requests as the scenario sent to it.
   claim every id, receiver in result.receivers {
-    receiver.inbox.arrived == packets_sent(scenario, id, before: scenario.ticks)
+    receiver.requests() == packets_sent(scenario, id, before: scenario.ticks)
   }
 
   var kernel = Kernel(scenario, policy)
@@ -105,7 +111,8 @@ fn Kernel.new(scenario: Scenario, policy: Policy) -> Kernel {
       if other < id { kernel.has_right_alarm(other) } else { not kernel.alarms.times.has(other) }
     }
 
-    invariant every receiver in kernel.machine.receivers { receiver.inbox.arrived == 0 }
+    invariant every receiver in kernel.machine.receivers { receiver.requests() == 0 }
+    invariant every other: Int { kernel.has_right_sender_timer(other) }
     invariant every done in 0..id {
       if kernel.machine.receivers[done].has_work() { kernel.run_queue.has(done) }
     }
@@ -160,6 +167,10 @@ fn Kernel.ring_alarm(edit self) {
 
 // One of this receiver's senders resends or gives up, as it was due to at this time.
 fn Kernel.run_sender(edit self, id: Size, time: Ticks) {
+  proved require @is_consistent() and @sender_timers.times.get(id) == time and time <= @machine.now
+  claim @is_consistent()
+  claim if old @machine.now <= @end { @machine.now <= @end }
+
   if @machine.receivers[id].senders?.next_resend() == time {
     @sort(Arrival { time, receiver: id, is_resent: true })
   } else {
@@ -171,6 +182,7 @@ fn Kernel.run_sender(edit self, id: Size, time: Ticks) {
 inline fn Kernel.interrupt(edit self) {
   proved require @is_consistent() and @traffic.next_time() <= @machine.now
   claim @is_consistent()
+  claim if old @machine.now <= @end { @machine.now <= @end }
 
   spec earlier = self
   arrival = @traffic.next() else panic("an arrival is due")
@@ -183,6 +195,11 @@ inline fn Kernel.interrupt(edit self) {
 }
 
 inline fn Kernel.sort(edit self, arrival: Arrival) {
+  proved require @machine.is_next_packet(arrival)
+  proved require every id: Int { @has_right_sender_timer(id) }
+  proved require @end == @machine.scenario.ticks and @sort_cost == @machine.scenario.sort_cost
+  claim every id: Int { @has_right_sender_timer(id) }
+
   @machine.sort(arrival, ticks: min(@sort_cost, @end - @machine.now))
   @update_sender_timer(arrival.receiver)
   @schedule_if_runnable(arrival.receiver)
@@ -222,6 +239,9 @@ inline fn Kernel.run_receiver(edit self, id: Size, limit: Positive) {
 
   // A helper can run while its task sleeps, and that sleep already has its alarm.
   if work is not :help { @set_alarm_if_asleep(id, since: @machine.now) }
+
+  // Without this step, the proof needs the long search.
+  prove every other: Size { @has_right_alarm(other) } by { cases other == id }
   @run_queue.spend(ticks, has_work: @machine.receivers[id].next_work() is not none)
 }
 
@@ -230,6 +250,11 @@ inline fn Kernel.schedule_if_runnable(edit self, id: Size) {
 }
 
 fn Kernel.update_sender_timer(edit self, id: Size) {
+  proved require id < @machine.receivers.size
+  proved require @machine.receivers[id].senders is not none or not @sender_timers.times.has(id)
+  proved require every other: Int { other == id or @has_right_sender_timer(other) }
+  claim every other: Int { @has_right_sender_timer(other) }
+
   if @machine.receivers[id].senders is some(senders) { @sender_timers.set(id, senders.next_time()) }
 }
 

@@ -22,12 +22,14 @@ pub type Machine {
   claim @now == @idle_ticks + @receivers.sum(receiver => receiver.ticks_used())
   claim @now == @uncharged_ticks + @receivers.sum(receiver => receiver.charged)
   claim every receiver in @receivers { receiver.inbox.policy == @policy }
-  // Each receiver has the queue, the cost and the helper that the scenario gave it.
+  // Each receiver has the queue, the cost, the helper and the senders that the scenario gave it.
   claim @receivers.size == @scenario.receivers.size
   claim every id, plan in @scenario.receivers {
     @receivers[id].inbox.capacity == plan.capacity
       and @receivers[id].inbox.cost == plan.cost
       and @receivers[id].has_helper == plan.has_helper
+      and @receivers[id].senders?.first_gap == plan.resend
+      and @receivers[id].senders?.patience == plan.patience
   }
   claim every method { identical(@scenario, old @scenario) }
   claim if @policy is :lazy {
@@ -38,6 +40,7 @@ pub type Machine {
   claim every method except [sort] {
     every id, before in old @receivers {
       @receivers[id].inbox.arrived == before.inbox.arrived
+        and @receivers[id].requests() == before.requests()
         and @receivers[id].sorting_ticks == before.sorting_ticks
         and (@policy is :eager or @receivers[id].inbox.dropped == before.inbox.dropped)
     }
@@ -92,13 +95,16 @@ pub type Machine {
     }
   }
 
-// Whether the run lasts until this time, and every packet and end of a sleep that's due before it
-// has been handled. Until then, a receiver that has no work gets none from either.
+// Whether the run lasts until this time, and every request, resent copy and end of a sleep that's
+// due before it has been handled. Until then, a receiver that has no work gets none from any of
+// them.
 pub spec fn Machine.is_quiet_until(self, time: Int) -> Bool {
   time <= @scenario.ticks and every id, receiver in @receivers {
-    not receiver.wakes_before(time) and every tick in @now..time {
-      receiver.inbox.arrived == packets_sent(@scenario, id, before: tick + 1)
-    }
+    not receiver.wakes_before(time)
+      and not receiver.gets_copy_before(time)
+      and every tick in @now..time {
+        receiver.requests() == packets_sent(@scenario, id, before: tick + 1)
+      }
   }
 }
 
@@ -109,13 +115,15 @@ pub spec fn Machine.is_outranked(self, id: Size) -> Bool {
   }
 }
 
-// Whether this is its receiver's next packet, with the time that the scenario gives it, and is due.
+// Whether this is its receiver's next request, with the time that the scenario gives it, or its
+// next resent copy, with the time that its sender gives it, and is due.
 pub spec fn Machine.is_next_packet(self, arrival: Arrival) -> Bool {
   receiver = @receivers.get(arrival.receiver) else return false
-  arrival.time <= @now
-    and packets_sent(@scenario, arrival.receiver, before: arrival.time)
-      <= receiver.inbox.arrived
-      < packets_sent(@scenario, arrival.receiver, before: arrival.time + 1)
+  if arrival.time > @now { return false }
+  if arrival.is_resent { return receiver.senders?.next_resend() == arrival.time }
+  packets_sent(@scenario, arrival.receiver, before: arrival.time)
+    <= receiver.requests()
+    < packets_sent(@scenario, arrival.receiver, before: arrival.time + 1)
 }
 
 pub fn Machine.new(scenario: Scenario, policy: Policy) -> Machine {
@@ -137,6 +145,8 @@ pub inline fn Machine.sort(edit self, arrival: Arrival, ticks: Ticks) {
   // It reaches its own receiver's inbox, and no other.
   claim every id, before in old @receivers {
     @receivers[id].inbox.arrived == before.inbox.arrived + Int(id == arrival.receiver)
+      and @receivers[id].requests()
+        == before.requests() + Int(id == arrival.receiver and not arrival.is_resent)
   }
 
   claim @receivers[arrival.receiver].sorting_ticks
@@ -219,4 +229,12 @@ pub fn Machine.wake(edit self, id: Size) {
 }
 
 // Has this receiver's oldest waiting sender give up. No kernel or task hears of it.
-pub fn Machine.give_up(edit self, id: Size) { @receivers[id].give_up() }
+pub fn Machine.give_up(edit self, id: Size) {
+  // No sender gives up early, or with a copy still to send.
+  proved require @receivers.get(id)?.senders is some(senders)
+    and senders.next_time() is some(time)
+    and time <= @now
+    and senders.next_resend() != time
+
+  @receivers[id].give_up()
+}

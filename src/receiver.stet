@@ -25,6 +25,17 @@ pub type Receiver {
   // Each delivered packet is a request that the task has completed, or the one that it's working
   // on.
   claim @inbox.delivered == @task.completed + Int(@task.request is not none)
+  claim @inbox.has_requests_below(@requests())
+  claim if @task.request is some(packet) { @inbox.acknowledged.has(packet.request) }
+  // Each arrival is a request or a resent copy, and each reply is an answer or is stale.
+  claim if @senders is some(senders) {
+    @inbox.arrived == senders.requests + senders.resent
+      and @task.completed == senders.answered + senders.stale
+  }
+  // No copy is due from a sender that's been acknowledged.
+  claim if @senders is some(senders) {
+    every request, _ in senders.resends.times { not @inbox.acknowledged.has(request) }
+  }
 
 pub fn Receiver.new(plan: ReceiverPlan, policy: Policy) -> Receiver {
   has_senders = plan.resend is not none or plan.patience is not none
@@ -35,6 +46,14 @@ pub fn Receiver.new(plan: ReceiverPlan, policy: Policy) -> Receiver {
     task: Task(plan.script),
     senders: if has_senders { Box.of(Senders(plan.resend, plan.patience)) } else { none },
   }
+}
+
+// Returns how many of its arrivals were first copies.
+pub spec fn Receiver.requests(self) -> Int { @inbox.arrived - (@senders?.resent else 0) }
+
+// Whether a resent copy is due before this time.
+pub spec fn Receiver.gets_copy_before(self, time: Int) -> Bool {
+  @senders is some(senders) and senders.resends.next_time < time
 }
 
 // Returns the ticks that served this receiver, whoever was charged for them.
@@ -84,6 +103,9 @@ pub inline fn Receiver.admit(
   ticks: Ticks,
   is_backlog_full: Bool,
 ) -> Bool {
+  proved require if arrival.is_resent { @senders is not none }
+  claim @requests() == old @requests() + Int(not arrival.is_resent)
+
   @sorting_ticks += ticks
   request = if edit @senders is some(senders) {
     if arrival.is_resent { senders.resend() } else { senders.send(arrival.time) }
@@ -91,10 +113,14 @@ pub inline fn Receiver.admit(
     @inbox.arrived
   }
 
+  // Nobody sends a copy after giving up. This is the rule itself, so don't prune it.
+  prove if @senders is some(senders) { senders.is_waiting(request) }
   @inbox.admit(Packet { arrived_at: arrival.time, request }, is_backlog_full)
 }
 
 pub fn Receiver.give_up(edit self) {
+  proved require @senders?.next_time() != @senders?.next_resend()
+
   edit senders = @senders else panic("a sender is due to give up")
   senders.give_up()
 }

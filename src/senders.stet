@@ -12,7 +12,7 @@ pub type Senders {
   // When each request that's still waiting was first sent, by its number. All have the same
   // patience, so the first is the next to give up.
   sent_at: SortedMap<Int, Ticks> = SortedMap.new(),
-  resends: Timers = Timers(),  // When each request's next copy is due, if it has one.
+  pub readonly resends: Timers = Timers(),  // When each request's next copy is due, if it has one.
   pub readonly requests: Int = 0,
   pub readonly resent: Int = 0,
   pub readonly answered: Int = 0,
@@ -22,15 +22,36 @@ pub type Senders {
   total_wait: i128 = 0,
   longest_wait: Int = 0,
 }
+  claim @sent_at.is_valid()
+  claim every entry in @sent_at.entries() { entry.key < @requests }
+  // Every request is answered, given up or waiting, and one that's over never waits again.
+  claim @requests == @answered + @gave_up + @sent_at.size
+  claim @answered >= 0 and @gave_up >= 0 and @stale >= 0 and @resent >= 0
+  claim every method {
+    every request in 0..old @requests { (old self).is_waiting(request) or not @is_waiting(request) }
+  }
+  // A copy is due only from a sender that's still waiting, and before its patience runs out.
+  claim every request, due in @resends.times {
+    @sent_at.get(request) is some(sent_at)
+      and if @patience is some(patience) { due < sent_at + patience }
+  }
+
+pub spec fn Senders.is_waiting(self, request: Int) -> Bool { @sent_at.has(request) }
 
 pub fn Senders.new(resend: Positive?, patience: Positive?) -> Senders {
   Senders { first_gap: resend, patience }
 }
 
-pub fn Senders.waiting(self) -> Int { @sent_at.size }
+pub fn Senders.waiting(self) -> Int {
+  claim result >= 0 and @requests == @answered + @gave_up + result
+
+  @sent_at.size
+}
 
 // Returns when a sender is next due to resend or give up, which may be after the run has ended.
 pub fn Senders.next_time(self) -> Int? {
+  claim every _, due in @resends.times { result is some(time) and time <= due }
+
   hint.no_inline()  // Inlined in the kernel's loop, it would slow down runs with no senders.
 
   resend = @next_resend() else return @next_give_up()
@@ -50,6 +71,9 @@ fn Senders.copy_after(self, time: Int, sent_at: Ticks) -> Int? {
 
 // Sends the first copy of a new request, and returns the request's number.
 pub fn Senders.send(edit self, time: Ticks) -> Int {
+  claim result == old @requests and @requests == result + 1 and @sent_at.get(result) == time
+  claim @has_same_resends(old self, but_for: result)
+
   hint.no_inline()  // As in `next_time`.
 
   request = @requests
@@ -61,6 +85,9 @@ pub fn Senders.send(edit self, time: Ticks) -> Int {
 
 // Sends the copy that's due first, which is the oldest request's in a tie. Returns that request.
 pub fn Senders.resend(edit self) -> Int {
+  claim (old @resends.times).get(result) == old @resends.next_time and (old self).is_waiting(result)
+  claim @resent == old @resent + 1 and @has_same_resends(old self, but_for: result)
+
   timer = @resends.first() else panic("a copy is due")
   sent_at = @sent_at.get(timer.key) else panic("only a sender that's waiting resends")
   @resent += 1
@@ -68,10 +95,23 @@ pub fn Senders.resend(edit self) -> Int {
   timer.key
 }
 
-pub fn Senders.acknowledge(edit self, request: Int) { @resends.set(request, none) }
+pub fn Senders.acknowledge(edit self, request: Int) {
+  claim not @resends.times.has(request) and @has_same_resends(old self, but_for: request)
+
+  @resends.set(request, none)
+}
 
 // Takes a reply that ended at this time.
 pub fn Senders.take_reply(edit self, request: Int, time: Ticks) {
+  proved require not @resends.times.has(request)
+
+  // It answers its request just if that's still waiting, and ends no other wait.
+  claim @answered == old @answered + Int((old self).is_waiting(request))
+  claim @answered + @stale == old @answered + old @stale + 1
+  claim every other: Int {
+    @is_waiting(other) == (other != request and (old self).is_waiting(other))
+  }
+
   if @sent_at.remove(request) is some(sent_at) {
     @answered += 1
     @record_wait(time - sent_at)
@@ -82,6 +122,8 @@ pub fn Senders.take_reply(edit self, request: Int, time: Ticks) {
 
 // The sender that has waited longest gives up.
 pub fn Senders.give_up(edit self) {
+  proved require @next_time() != @next_resend()
+
   patience = @patience else panic("only a sender with a patience gives up")
   _ = @sent_at.pop_first() else panic("only a sender that's waiting gives up")
   @gave_up += 1
@@ -107,5 +149,12 @@ pub fn Senders.worst_wait(self, end: Ticks) -> Int? {
     max(@longest_wait, end - oldest.value)
   } else {
     @longest_wait
+  }
+}
+
+// Whether every other request's next copy is due just when it was.
+pub spec fn Senders.has_same_resends(self, before: Senders, but_for: Int) -> Bool {
+  every request: Int {
+    request == but_for or @resends.times.get(request) == before.resends.times.get(request)
   }
 }
