@@ -241,7 +241,7 @@ inline fn Kernel.run_receiver(edit self, id: Size, limit: Positive) {
   if work is not :help { @set_alarm_if_asleep(id, since: @machine.now) }
 
   // Without this step, the proof needs the long search.
-  prove every other: Size { @has_right_alarm(other) } by { cases other == id }
+  prove every other: Size { @has_right_alarm(other) }
   @run_queue.spend(ticks, has_work: @machine.receivers[id].next_work() is not none)
 }
 
