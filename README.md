@@ -1,5 +1,5 @@
 # receivers
-Simulates one CPU under two kernels, gives both the same traffic and task scripts, and compares them.
+Simulates one CPU under two kernels, gives both the same requests and task scripts, and compares them.
 
 - The **lazy** kernel's interrupt handler only sorts each arrival into its receiver's bounded queue,
   or drops it if that queue is full. The costly processing waits until the receiver asks for a
@@ -48,13 +48,46 @@ waiting until the flood ends, and bills the flood to the task that draws the map
 | Column | Meaning |
 |-|-|
 | mean delay, worst delay | Ticks from a packet's arrival to the end of its reply, for completed requests |
-| oldest waiting | The age of the oldest request that's neither answered nor dropped at the end |
+| oldest waiting | The age of the oldest packet that's neither replied to nor dropped at the end |
 | in time | Packets that were processed by the receiver's deadline, and kept |
 | delivered | Packets that the task has received |
 | queued, processing | Packets still in the kernel at the end. One that's partly processed is under processing |
 | wasted | Those of the dropped packets that had already been processed |
 | sort, process, help, script | Ticks of sorting, of processing without and with the helper, and of the task's own steps |
 | used, charged | The sum of those four, and what the kernel billed. `(idle)` has the ticks that served nobody, and those billed to nobody |
+
+## Senders who try again, and give up
+In those tables, a dropped request just vanishes from the delays. Give a receiver `resend` or
+`patience`, and a fourth table follows every request from its sender's side.
+examples/impatient.txt is the same wildfire, with editors who resend after 1,000 ticks and give up
+after 10,000. With their helper, the lazy kernel acknowledges every update before a copy is due:
+
+    SENDERS  kernel  requests  resent  answered  gave up  waiting  mean wait  worst wait  stale
+    editors  lazy         161       0       161        0        0      2,574       4,821      0
+             eager        161     281        61      100        0      7,265      10,000     12
+
+Without the `helper` line, an update isn't acknowledged until the task gets to it. Its editor sends
+copies meanwhile, the task publishes those too, and nearly a third of the editors give up. The eager
+kernel has no use for a helper, so its row is the same:
+
+    SENDERS  kernel  requests  resent  answered  gave up  waiting  mean wait  worst wait  stale
+    editors  lazy         161     159       109       51        1      4,954      10,000    121
+             eager        161     281        61      100        0      7,265      10,000     12
+
+| Column | Meaning |
+|-|-|
+| requests, resent | First copies, and all the other copies |
+| answered, gave up, waiting | How the requests stand at the end |
+| mean wait, worst wait | Over every request, the ticks from its first copy until it was answered, its sender gave up, or the run ended |
+| stale | Replies that answered nothing, because the request had been answered or its sender had given up |
+
+A copy is acknowledged when its processing ends and it's kept, so a wasted one isn't. An
+acknowledgment that comes just as a copy is due prevents that copy. It doesn't stop the sender from
+giving up: only a reply to one of the copies does, and that may end just as patience runs out. No
+copy is sent then or later.
+
+Neither kernels nor tasks can tell copies apart, or know that a sender has gone. Each copy is an
+ordinary packet in the first three tables, with its own arrival time for delays and deadlines.
 
 ## Writing a scenario
 Each line has one setting, and `#` starts a comment. Numbers are whole, go up to 10^18, and may have
@@ -77,31 +110,47 @@ Then `receiver NAME` starts each task, and the lines below it describe that task
 | `cost N` | 10 | The ticks that it takes to process one packet |
 | `helper` | none | Processes its packets while the task is busy or asleep, in the lazy kernel |
 | `deadline N` | none | How soon after its arrival a packet should have been processed |
+| `resend N` | none | A sender sends another copy N, 3N, 7N... ticks after the first, until one is acknowledged or it gives up |
+| `patience N` | none | A sender gives up N ticks after the first copy, unless it has been answered |
 | `script STEP, ...` | `receive, reply` | What the task does, over and over |
-| `traffic every GAP [from T] [until T]` | | A packet at `from`, and after each gap, before `until`. A gap such as `10..50` is random |
-| `traffic at T ...` | | A packet at each of those times |
+| `traffic every GAP [from T] [until T]` | | A request at `from`, and after each gap, before `until`. A gap such as `10..50` is random |
+| `traffic at T ...` | | A request at each of those times |
 
 A receiver can have any number of `traffic` lines. A script has four kinds of step: `receive` waits
 for a packet, `compute N` uses the CPU, `sleep N` waits without it, and `reply` completes the request.
 `receive` and `reply` take one tick each, and have to come in pairs.
 
-A run's time goes by its events (packets, steps, and turns that an equal is waiting for) and not its
-ticks. A flood of 35 million packets takes a few seconds. Nothing limits the number of events, so a
-run of 10^18 ticks that's busy throughout won't end in practice.
+## Limits
+- A helper can hold up its task for as long as a full queue takes to process. With
+  `queue 1_000_000` and `traffic every 5`, a receiver completes 66,666 requests without a helper and
+  none with one.
+- A flood that outruns sorting stalls both kernels, since sorting runs at interrupt time. With
+  `sort 2`, a packet on each of 2,000 ticks keeps even the top priority waiting for 4,000.
+- A run's time goes by its events (packets, steps, senders giving up, and turns that an equal is
+  waiting for) and not its ticks. A flood of 35 million packets takes a few seconds. With `resend`
+  or `patience`, each packet takes up to about ten times as long. Nothing limits the number of
+  events, so a run of 10^18 ticks that's busy throughout won't end in practice.
+- With either setting, a request takes up to about 60 bytes in each kernel until it's answered or
+  given up. With `resend` alone nobody gives up, so a flood's unanswered requests add up.
 
 ## What's proved
 For every run that finishes, in both kernels:
-- Each packet that the scenario sends reaches its own receiver's inbox once, and no other packet
-  does. That covers random gaps, so both kernels get the same arrivals. From the tick that a packet
-  is sent until it's sorted, the CPU does nothing but sort.
+- The first copy of each request in the scenario reaches its own receiver's inbox once, and nothing
+  else does but resent copies. That covers random gaps, so both kernels get the same requests at the
+  same times. From the tick that any copy is due until it's sorted, the CPU does nothing but sort.
 - Each receiver's arrivals equal exactly those delivered, dropped, queued or being processed. Each
-  delivered one is a request that its task has completed or is working on.
+  delivered one is a packet that its task has replied to or is working on.
+- For a receiver with `resend` or `patience`, every request is answered, given up or waiting, and one
+  that's over never waits again. Arrivals equal requests plus resent copies, and completed replies
+  equal answers plus stale ones.
+- No copy of a request arrives once another has been processed and kept. A copy is sent only for a
+  request that's still waiting, and is due before its sender's patience runs out.
 - The ticks used add up to the length of the run, idle ones included, and so do the ticks charged,
   with those billed to nobody.
 - The CPU is never idle while a task or a helper could use it.
 - The report is made from a whole run of each kernel, on the same scenario.
 
-And in the lazy kernel:
+And in the lazy kernel, for first and resent copies alike:
 - While a receiver has work, no tick goes to a lower priority's processing, helper or script,
   whatever sorting costs. That holds from the very tick in which a packet or the end of a sleep
   gives it work.
@@ -118,19 +167,25 @@ And in the eager kernel, no task runs and the CPU isn't idle while a packet need
 The proofs start from the parsed scenario, and stop at the counts that the report is made from. They
 take two definitions as given: what a scenario sends (src/sent.stet, which uses Stet's `random`), and
 when a receiver has work (`has_work` and `wake_time` in src/receiver.stet). The second goes by the
-step that a task is on, and moving through the script is only tested.
+step that a task is on, and moving through the script is only tested. So is when a resent copy falls
+due, and when a sender gives up.
 
 ## What's only tested
 - That tasks follow their scripts, turns among equal priorities, when a helper goes ahead of its
   task, the delays, the deadlines, and the eager kernel's drops, the order of its backlog and whom
   it charges. Both kernels are compared with a separate model that goes one tick at a time, on 2,000
   random scenarios with steady and random gaps.
+- That senders do resend and give up, and at the right times, the order of copies within a tick,
+  which request a reply answers, and the waits. The same model checks these, on those scenarios again
+  with `resend` and `patience` added.
 - That when sorting is free, a flood at a lower priority changes nothing for the other receivers.
 - That different `traffic` lines get different random gaps, and that changing one receiver's traffic
   leaves the others' alone.
 - Reading scenarios and printing the report. Every figure is read back from under its heading and
-  compared with the model's, on 200 scenarios. The report above is checked too.
-- That a run finishes, and that its clock stops only when something happens.
+  compared with the model's, on 200 scenarios with and without senders. The reports above are
+  checked too.
+- That a run finishes, that its clock stops only when something happens, and that requests that are
+  over leave nothing behind. Time and memory were measured by hand.
 
 Indexes and arithmetic that aren't proved safe are checked at run time, and so are a few things that
 the kernel takes for granted, such as that a receiver in the run queue has work.

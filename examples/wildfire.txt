@@ -12,7 +12,7 @@ receiver readers
   traffic every 10..50 from 200_000 until 800_000
 
 # Publishing an update takes some work and a wait for the disk. Meanwhile, a helper processes the
-# next updates, so that they're acknowledged before their senders give up.
+# next updates, so that they're acknowledged by their deadline.
 receiver editors
   priority 2
   queue 8

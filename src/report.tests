@@ -5,6 +5,7 @@ import ./samples
 import ./scenario { Policy, Scenario }
 
 const wildfire: [u8] = embed "../examples/wildfire.txt"
+const impatient: [u8] = embed "../examples/impatient.txt"
 const readme: [u8] = embed "../README.md"
 
 // A figure's heading, and its value, which is none for a dash.
@@ -93,4 +94,15 @@ test "the wildfire example always gives the report that README.md shows" {
     .lines()
     .map(line => if line.is_empty() { "" } else { "    {line}" })
   expect lines.size == 25 and readme.contains(lines.join("\n"))
+}
+
+test "README.md shows the impatient editors' table with their helper, and then without it" {
+  helped = impatient.utf8_lossy()
+  places = [helped, helped.replace("  helper\n", "")].map(text => {
+    lines = report_of(parse.parse(text)).lines().last_items(3).map(line => "    {line}")
+    expect lines[0].starts_with("    SENDERS")
+    readme.find_bytes(lines.join("\n")) else panic("README.md doesn't have the table")
+  })
+
+  expect places[0] < places[1]
 }
