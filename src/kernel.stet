@@ -126,7 +126,7 @@ fn Kernel.new(scenario: Scenario, policy: Policy) -> Kernel {
 
 // Handles one event or one stretch of work, and returns false once the run is over. Sorting can put
 // the clock ahead of several events, which are then handled in the order that they were due.
-fn Kernel.advance(edit self) -> Bool {
+inline fn Kernel.advance(edit self) -> Bool {
   proved require @is_consistent()
   claim @is_consistent() and identical(@machine.scenario, old @machine.scenario)
   claim result or @traffic.next_time() == @end
@@ -166,7 +166,7 @@ fn Kernel.ring_alarm(edit self) {
 }
 
 // One of this receiver's senders resends or gives up, as it was due to at this time.
-fn Kernel.run_sender(edit self, id: Size, time: Ticks) {
+inline fn Kernel.run_sender(edit self, id: Size, time: Ticks) {
   proved require @is_consistent() and @sender_timers.times.get(id) == time and time <= @machine.now
   claim @is_consistent()
   claim if old @machine.now <= @end { @machine.now <= @end }
@@ -249,7 +249,7 @@ inline fn Kernel.schedule_if_runnable(edit self, id: Size) {
   if @machine.receivers[id].next_work() is not none { @run_queue.join(id) }
 }
 
-fn Kernel.update_sender_timer(edit self, id: Size) {
+inline fn Kernel.update_sender_timer(edit self, id: Size) {
   proved require id < @machine.receivers.size
   proved require @machine.receivers[id].senders is not none or not @sender_timers.times.has(id)
   proved require every other: Int { other == id or @has_right_sender_timer(other) }

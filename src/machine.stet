@@ -178,7 +178,7 @@ pub inline fn Machine.sort(edit self, arrival: Arrival, ticks: Ticks) {
 pub fn Machine.first_in_backlog(self) -> Size? { try @backlog.first() }
 
 // Works on that packet for at most `limit` ticks, at the expense of whoever was interrupted.
-pub fn Machine.process_backlog(edit self, limit: Positive) {
+pub inline fn Machine.process_backlog(edit self, limit: Positive) {
   require @policy is :eager, not @backlog.is_empty()
   proved require @is_quiet_until(@now + limit)
 

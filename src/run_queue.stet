@@ -65,7 +65,7 @@ pub fn RunQueue.has_waiting_equal(self) -> Bool {
 }
 
 // Puts a receiver behind its equals with a whole slice, unless it's already in the line.
-pub fn RunQueue.join(edit self, receiver: Size) {
+pub inline fn RunQueue.join(edit self, receiver: Size) {
   claim every id in 0..@members.size { @has(id) == (id == receiver or (old self).has(id)) }
 
   edit member = @members[receiver]

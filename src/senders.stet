@@ -1,6 +1,5 @@
 // The senders of one receiver's requests: when they resend, when they give up, and how long they
 // wait. A request that's over is kept only in the totals.
-import hint
 import sorted { SortedMap }
 import ./scenario { Positive, Ticks }
 import ./task { rounded_mean }
@@ -52,8 +51,6 @@ pub fn Senders.waiting(self) -> Int {
 pub fn Senders.next_time(self) -> Int? {
   claim every _, due in @resends.times { result is some(time) and time <= due }
 
-  hint.no_inline()  // Inlined in the kernel's loop, it would slow down runs with no senders.
-
   resend = @next_resend() else return @next_give_up()
   min(resend, @next_give_up() else resend)
 }
@@ -73,8 +70,6 @@ fn Senders.copy_after(self, time: Int, sent_at: Ticks) -> Int? {
 pub fn Senders.send(edit self, time: Ticks) -> Int {
   claim result == old @requests and @requests == result + 1 and @sent_at.get(result) == time
   claim @has_same_resends(old self, but_for: result)
-
-  hint.no_inline()  // As in `next_time`.
 
   request = @requests
   @requests += 1

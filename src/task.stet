@@ -5,21 +5,23 @@ import ./scenario { Script, Step, Ticks }
 pub type Task {
   script: Script,
   position: Size = 0,
-  computed: Ticks = 0,                   // The ticks done so far of a compute step.
+  current: Step,  // The step at that position, which the kernel reads several times for each event.
+  computed: Ticks = 0,  // The ticks done so far of a compute step.
   pub readonly request: Packet? = none,  // The copy that it's working on.
   pub readonly completed: Int = 0,
   total_delay: i128 = 0,
   worst_delay: Ticks? = none,
 }
-  claim @position < @script.size
+  claim @position < @script.size and @current == @script[@position]
 
-pub fn Task.new(script: Script) -> Task { Task { script } }
+pub fn Task.new(script: Script) -> Task { Task { script, current: script[0] } }
 
-pub fn Task.step(self) -> Step { @script[@position] }
+pub fn Task.step(self) -> Step { @current }
 
 // Moves on to the next step, or from the last step back to the first.
 pub fn Task.finish_step(edit self) {
   @position = if @position + 1 < @script.size { @position + 1 } else { 0 }
+  @current = @script[@position]
 }
 
 pub fn Task.receive(edit self, packet: Packet) {
