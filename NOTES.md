@@ -22,7 +22,7 @@ promises of the lazy kernel alone.
    one of those. My arrivals equal my requests plus resent copies, and my completed replies equal
    the answers plus the stale ones.
 10. Nobody sends a copy after being acknowledged or giving up.
-11. A scenario with neither setting pays nothing for them: it has no SENDERS table, and is no slower.
+11. A scenario with neither setting has no SENDERS table, and the two settings don't slow it down.
 12. A run's time goes by its events, and requests that are over don't pile up in memory.
 
 ## Other rules

@@ -67,7 +67,7 @@ awk 'BEGIN {
 }' > recorded
 check recorded 100000000 1000000
 
-# The readers' requests are soon over. The editors' wait by the hundred thousand, and keep resending.
+# The readers' requests are soon over. The editors' wait by the hundred thousand, and are resent.
 cat > senders <<END
 ticks 100_000_000
 receiver readers
