@@ -1,11 +1,16 @@
 # Notes
 
 ## Open questions
-None. The owner has accepted every earlier reading, and they're listed last, as decided.
+- Which packets can `drop oldest` push out? The ticket says "the oldest packet that it can". Rule 2
+  forbids dropping one that has had any processing, so it takes the oldest that has had none, and
+  drops the arrival itself if there isn't one. So once a helper has processed a full queue,
+  `drop oldest` acts like `drop newest` until the task takes a packet. Is that what you want?
+
+The owner has accepted every earlier reading, and they're listed last, as decided.
 
 ## Rules that must always hold
-A packet is any copy of a request, whether it's the first or a resent one. Rules 1 to 3, 6 and 8 are
-promises of the lazy kernel alone.
+A packet is any copy of a request, whether it's the first or a resent one. Rules 1 to 3, 6, 8 and
+13 are promises of the lazy kernel alone.
 
 1. My packets are dropped only when my own queue is full, whatever anyone else is sent.
 2. No costly processing is ever spent on a packet that's dropped.
@@ -24,19 +29,25 @@ promises of the lazy kernel alone.
 10. Nobody sends a copy after being acknowledged or giving up.
 11. A scenario with neither setting has no SENDERS table, and the two settings don't slow it down.
 12. A run's time goes by its events, and requests that are over don't pile up in memory.
+13. An arrival at my full queue costs exactly one packet, which is mine, and my queue never holds
+    more than its size.
+14. `drop oldest` changes nothing in the eager kernel, and a scenario without it isn't slowed down.
 
 ## Other rules
 - Within a tick, sleeps end first, then packets arrive, and then the CPU works. Ties go by the order
   of the receivers in the scenario. For one receiver, the oldest request's copy comes first, so
   resent copies come before new requests.
 - A sender that's due to resend or give up just as the run ends does neither.
-- A packet is queued or dropped in the tick that it arrives. Its sorting then runs ahead of
-  everything else, and only the part that fits before the run ends is charged.
+- A packet is queued or dropped in the tick that it arrives, and any packet that it pushes out goes
+  in that tick too. Its sorting then runs ahead of everything else, and only the part that fits
+  before the run ends is charged.
+- With `drop oldest`, a packet is safe from its first tick of processing, even if that's then
+  preempted. An arrival in the tick that its processing would have started can still push it out.
 - Sorting a lower priority's packet can delay me by more than the sorting itself, since a higher
   priority may get work in the meantime and go first.
-- In the lazy kernel, a packet holds its place in the queue from its arrival to its delivery. In the
-  eager one, it holds a place in the backlog until it's processed, and only then needs one in the
-  queue.
+- In the lazy kernel, a packet holds its place in the queue from its arrival until it's delivered or
+  pushed out. In the eager one, it holds a place in the backlog until it's processed, and only then
+  needs one in the queue.
 - A helper starts as soon as there's a packet to process, whatever the deadline, and runs ahead of
   its own task, unless that task is at a `receive`. The two share one priority and one turn.
 - Interrupts don't shorten anybody's turn. A preempted receiver keeps its place and the rest of its
