@@ -1,6 +1,6 @@
 // One receiver's packets, from the door to its task. Only this module can move or count a packet,
 // so the claims below hold whatever the rest of the kernel does.
-import ./scenario { Policy, Positive, Ticks }
+import ./scenario { DropRule, Policy, Positive, Ticks }
 
 // One copy of a request. A receiver's requests are numbered from 0, oldest first. Kernels and tasks
 // only carry that number, so they can't tell copies apart.
@@ -11,6 +11,7 @@ pub type Inbox {
   pub readonly capacity: Positive,
   pub readonly cost: Positive,  // The ticks that it takes to process one packet.
   pub readonly deadline: Ticks?,
+  pub readonly drop_rule: DropRule,
   raw: Deque<Packet> = Deque(),    // Packets that still need processing, oldest first.
   ready: Deque<Packet> = Deque(),  // Processed packets that the task hasn't taken yet.
   progress: Ticks = 0,             // The ticks spent so far on the first raw packet.
@@ -31,7 +32,7 @@ pub type Inbox {
   claim @progress < @cost and (@progress == 0 or @raw.size > 0)
   // All the processing went into packets that were kept, or that are counted as wasted.
   claim @processing_ticks == (@delivered + @ready.size + @wasted) * @cost + @progress
-  // The lazy kernel drops packets only at the door.
+  // The lazy kernel drops a packet only as one arrives.
   claim every pub method except [admit] {
     if @policy is :lazy { @dropped == old @dropped }
   }
@@ -41,8 +42,9 @@ pub fn Inbox.new(
   capacity: Positive,
   cost: Positive,
   deadline: Ticks? = none,
+  drop_rule: DropRule = :newest,
 ) -> Inbox {
-  Inbox { policy, capacity, cost, deadline }
+  Inbox { policy, capacity, cost, deadline, drop_rule }
 }
 
 // A packet is being processed from its first tick of processing to its last, even while preempted.
@@ -91,13 +93,24 @@ pub fn Inbox.admit(edit self, packet: Packet, is_backlog_full: Bool = false) -> 
   claim @processing_ticks == old @processing_ticks
 
   has_room = match @policy {
-    :lazy => @raw.size + @ready.size < @capacity
+    :lazy => @raw.size + @ready.size < @capacity or (@drop_rule is :oldest and @push_out_oldest())
     :eager => not is_backlog_full
   }
 
   @arrived += 1
   if has_room { @raw.push_back(packet) } else { @dropped += 1 }
   has_room
+}
+
+// Drops the oldest packet that has had no processing, so that none is wasted. Returns false if
+// there isn't one.
+fn Inbox.push_out_oldest(edit self) -> Bool {
+  first_untouched = @being_processed()
+  if first_untouched == @raw.size { return false }
+
+  @raw.remove(first_untouched)
+  @dropped += 1
+  true
 }
 
 // Spends some ticks on the first raw packet, starting at `now`. Returns the packet if its

@@ -25,6 +25,34 @@ test "a full queue drops the newcomer, and spends nothing on it" {
   expect inbox.deliver() == packet(2)
 }
 
+// Processes and delivers every packet that's left, and returns when each arrived.
+fn Inbox.drain(edit self) -> List<Int> {
+  while @has_raw() { @process(now: 99, ticks: @work_left()) }
+  var times = List<Int>()
+  while @has_ready() { times.push(@deliver().arrived_at) }
+  times
+}
+
+test "drop oldest pushes out the oldest packet that has had no processing, or else the newcomer" {
+  (ticks, kept) = each(
+    (0, [3, 4, 5]),
+    (1, [1, 4, 5]),
+    (2, [1, 4, 5]),
+    (3, [1, 2, 5]),
+    (4, [1, 2, 5]),
+    (5, [1, 2, 3]),
+    (6, [1, 2, 3]),
+  )
+
+  var inbox = Inbox(:lazy, capacity: 3, cost: 2, drop_rule: :oldest)
+  for time in 1..=3 { expect inbox.admit(packet(time)) }
+  for _ in 0..ticks { inbox.process(now: 3, ticks: 1) }
+  for time in 4..=5 { expect inbox.admit(packet(time)) == (ticks < 5) }
+  expect inbox.dropped == 2 and inbox.oldest() == kept[0]
+  expect inbox.drain() == kept
+  expect inbox.processing_ticks == 3 * 2
+}
+
 test "a packet keeps its place in the queue until it's delivered" {
   var inbox = Inbox(:lazy, capacity: 1, cost: 2)
   for time in 0..3 {

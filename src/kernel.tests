@@ -50,6 +50,41 @@ test "a flood loses its own packets, and nobody else's" {
   expect machine.receivers[1].inbox.dropped == 0 and machine.receivers[1].task.completed == 10
 }
 
+test "a packet can be pushed out until its first tick of processing, and not while it's preempted" {
+  (second, worst_delay) = each((5, 10 + 20 + 2), (6, 5 + 10 + 20 + 2))
+  web = ReceiverPlan {
+    name: "web",
+    capacity: 1,
+    drop_rule: :oldest,
+    script: [:sleep(5), :receive, :reply],
+    flows: at([0, second]),
+  }
+
+  batch = ReceiverPlan { name: "batch", priority: 1, script: [:sleep(6), :compute(20), :sleep(99)] }
+  receiver = run(Scenario { ticks: 99, sort_cost: 0, receivers: [web, batch] }, :lazy).receivers[0]
+  expect receiver.task.worst_delay() == worst_delay
+  expect receiver.inbox.dropped == 1 and receiver.inbox.processing_ticks == 10
+}
+
+test "drop oldest keeps what a helper has processed, so a flood doesn't keep the helper busy" {
+  web = ReceiverPlan {
+    name: "web",
+    drop_rule: :oldest,
+    has_helper: true,
+    script: [:compute(999)],
+    flows: steady(1),
+  }
+
+  receiver = run(Scenario { ticks: 1000, sort_cost: 0, receivers: [web] }, :lazy).receivers[0]
+  expect receiver.helper_ticks == 16 * 10 and receiver.longest_wait(1000) == 1000
+}
+
+test "the eager kernel ignores drop oldest" {
+  (seed, has_senders) = (each(0..200), each(false, true))
+  expect totals(run(samples.scenario_with(seed, has_senders, has_drop_oldest: true), :eager))
+    == totals(run(samples.scenario_with(seed, has_senders), :eager))
+}
+
 test "a helper meets deadlines while its task is busy, at its receiver's expense" {
   busy = each(Step.compute(500), Step.sleep(500))
   alone = ReceiverPlan {
@@ -160,7 +195,11 @@ fn totals(machine: Machine) -> List<model.Totals> {
 }
 
 test "both kernels agree with a model that goes one tick at a time" {
-  scenario = samples.scenario_with(seed: each(0..2000), has_senders: each(false, true))
+  scenario = samples.scenario_with(
+    seed: each(0..2000),
+    has_senders: each(false, true),
+    has_drop_oldest: each(false, true),
+  )
   policy = each(Policy.all)
   machine = run(scenario, policy)
   expect machine.now == scenario.ticks
@@ -172,7 +211,11 @@ test "both kernels agree with a model that goes one tick at a time" {
 }
 
 test "the clock stops only when something happens, so a run's time doesn't go by its ticks" {
-  scenario = samples.scenario_with(seed: each(0..500), has_senders: each(false, true))
+  scenario = samples.scenario_with(
+    seed: each(0..500),
+    has_senders: each(false, true),
+    has_drop_oldest: each(false, true),
+  )
   policy = each(Policy.all)
   events = model.event_times(scenario, policy)
   var kernel = Kernel(scenario, policy)
@@ -182,7 +225,11 @@ test "the clock stops only when something happens, so a run's time doesn't go by
 }
 
 test "if sorting is free, a flood at a lower priority changes nothing for the others" {
-  sample = samples.scenario_with(seed: each(0..500), has_senders: each(false, true))
+  sample = samples.scenario_with(
+    seed: each(0..500),
+    has_senders: each(false, true),
+    has_drop_oldest: each(false, true),
+  )
   quiet = Scenario { ..sample, sort_cost: 0 }
   var flooded = copy quiet
   flooded.receivers.push(ReceiverPlan { name: "flooded", priority: -2, flows: steady(1) })

@@ -192,6 +192,12 @@ fn Model.take_arrival(edit self, id: Int, packet: Packet) {
     @backlog.push((id, packet))
   } else if @policy is :lazy and process.packets.size < process.plan.capacity {
     process.packets.push(packet)
+  } else if @policy is :lazy and process.plan.drop_rule is :oldest {
+    // The arrival has had no processing either, so it goes if no older packet can.
+    process.packets.push(packet)
+    oldest = process.packets.find_where(each => each.work_done == 0) else panic("nothing to drop")
+    process.packets.remove(oldest)
+    process.totals.dropped += 1
   } else {
     process.totals.dropped += 1
   }

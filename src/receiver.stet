@@ -42,7 +42,7 @@ pub fn Receiver.new(plan: ReceiverPlan, policy: Policy) -> Receiver {
   Receiver {
     name: plan.name,
     has_helper: plan.has_helper,
-    inbox: Inbox(policy, plan.capacity, plan.cost, plan.deadline),
+    inbox: Inbox(policy, plan.capacity, plan.cost, plan.deadline, plan.drop_rule),
     task: Task(plan.script),
     senders: if has_senders { Box.of(Senders(plan.resend, plan.patience)) } else { none },
   }

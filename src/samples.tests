@@ -15,14 +15,21 @@ pub fn scenario(seed: Int) -> Scenario {
   }
 }
 
-// The same scenario, with settings for most of its receivers' senders if `has_senders`.
-pub fn scenario_with(seed: Int, has_senders: Bool) -> Scenario {
+// The same scenario, with settings for most of its receivers' senders if `has_senders`, and with
+// `drop oldest` for most of its receivers if `has_drop_oldest`.
+pub fn scenario_with(seed: Int, has_senders: Bool, has_drop_oldest: Bool = false) -> Scenario {
   var sample = scenario(seed), rng = random.stream(seed, 99)
-  if not has_senders { return sample }
+  if has_senders {
+    for edit plan in sample.receivers {
+      if rng.chance(0.6) { plan.resend = rng.between(1, 20) }
+      if rng.chance(0.6) { plan.patience = rng.between(1, 60) }
+    }
+  }
 
-  for edit plan in sample.receivers {
-    if rng.chance(0.6) { plan.resend = rng.between(1, 20) }
-    if rng.chance(0.6) { plan.patience = rng.between(1, 60) }
+  if has_drop_oldest {
+    for edit plan in sample.receivers {
+      if rng.chance(0.7) { plan.drop_rule = :oldest }
+    }
   }
 
   sample

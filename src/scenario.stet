@@ -10,6 +10,9 @@ pub type Positive = Int where 1 <= it <= max_number
 // When a kernel processes a packet: once its receiver runs, or at interrupt time.
 pub type Policy = lazy | eager
 
+// Which packet the lazy kernel drops when one arrives at a full queue.
+pub type DropRule = newest | oldest
+
 // A stream of packets. The first arrives at `from`, and none arrives at `until` or later. Each gap
 // between two of them is drawn evenly from `min_gap` to `max_gap`.
 pub data Flow { from: Ticks, until: Ticks, min_gap: Positive, max_gap: Positive }
@@ -41,6 +44,7 @@ pub data ReceiverPlan {
   name: Text,
   priority: Int = 0,        // A higher one runs first.
   capacity: Positive = 16,  // The packets that its queue holds.
+  drop_rule: DropRule = :newest,
   cost: Positive = 10,      // The ticks that it takes to process one packet.
   deadline: Ticks? = none,  // How soon after its arrival a packet should have been processed.
   has_helper: Bool = false,
