@@ -107,6 +107,7 @@ Then `receiver NAME` starts each task, and the lines below it describe that task
 |-|-|-|
 | `priority N` | 0 | A higher one always runs first. It may be negative |
 | `queue N` | 16 | The packets that its queue holds |
+| `drop newest` or `drop oldest` | `drop newest` | Which packet the lazy kernel drops when one arrives at its full queue |
 | `cost N` | 10 | The ticks that it takes to process one packet |
 | `helper` | none | Processes its packets while the task is busy or asleep, in the lazy kernel |
 | `deadline N` | none | How soon after its arrival a packet should have been processed |

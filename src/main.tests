@@ -403,3 +403,229 @@ test "a mistake in resend or patience is refused like any other" with scenarios 
       == CommandResult { exit_code: 1, stderr: "receivers: {message}\n" }
   })
 }
+
+test "with drop oldest, the lazy kernel serves the latest arrivals" with scenarios {
+  scenario = """
+    ticks 100
+    sort 0
+    receiver readers
+      queue 2
+      cost 3
+      drop oldest
+      script sleep 20, receive, reply
+      traffic at 0 4 9 15
+    """
+
+  expected = """
+    REQUESTS  kernel  completed  mean delay  worst delay  oldest waiting  in time
+    readers   lazy            2          26           35               -        -
+              eager           2          31           40               -        -
+
+    PACKETS  kernel  arrived  delivered  dropped  queued  processing  wasted
+    readers  lazy          4          2        2       0           0       0
+             eager         4          2        2       0           0       2
+
+    TICKS    kernel  sort  process  help  script  used  charged
+    readers  lazy       0        6     0       4    10       10
+             eager      0       12     0       4    16        4
+    (idle)   lazy       -        -     -       -    90       90
+             eager      -        -     -       -    84       96
+
+    """
+
+  expect_report(scenario, expected)
+}
+
+test "each receiver has its own drop rule" with scenarios {
+  scenario = """
+    ticks 60
+    receiver fresh
+      priority 1
+      queue 1
+      cost 2
+      patience 10
+      drop oldest
+      script sleep 20, receive, reply
+      traffic at 0 17
+    receiver usual
+      queue 1
+      cost 2
+      patience 10
+      drop newest
+      script sleep 40, receive, reply
+      traffic at 20 37
+    """
+
+  expected = """
+    REQUESTS  kernel  completed  mean delay  worst delay  oldest waiting  in time
+    fresh     lazy            1           8            8               -        -
+              eager           1          25           25               -        -
+    usual     lazy            1          24           24               -        -
+              eager           1          22           22               -        -
+
+    PACKETS  kernel  arrived  delivered  dropped  queued  processing  wasted
+    fresh    lazy          2          1        1       0           0       0
+             eager         2          1        1       0           0       1
+    usual    lazy          2          1        1       0           0       0
+             eager         2          1        1       0           0       1
+
+    TICKS   kernel  sort  process  help  script  used  charged
+    fresh   lazy       2        2     0       2     6        6
+            eager      2        4     0       2     8        2
+    usual   lazy       2        2     0       2     6        6
+            eager      2        4     0       2     8        2
+    (idle)  lazy       -        -     -       -    48       48
+            eager      -        -     -       -    44       56
+
+    SENDERS  kernel  requests  resent  answered  gave up  waiting  mean wait  worst wait  stale
+    fresh    lazy           2       0         1        1        0          9          10      0
+             eager          2       0         0        2        0         10          10      1
+    usual    lazy           2       0         0        2        0         10          10      1
+             eager          2       0         0        2        0         10          10      1
+
+    """
+
+  expect_report(scenario, expected)
+}
+
+test "a resent copy is as old as its own arrival, and a pushed-out one is sent again"
+    with scenarios {
+  scenario = """
+    ticks 80
+    sort 0
+    receiver editors
+      queue 2
+      cost 2
+      resend 10
+      patience 40
+      drop oldest
+      script sleep 14, receive, reply
+      traffic at 0 2 10
+    """
+
+  expected = """
+    REQUESTS  kernel  completed  mean delay  worst delay  oldest waiting  in time
+    editors   lazy            3          12           22               -        -
+              eager           3          25           30               -        -
+
+    PACKETS  kernel  arrived  delivered  dropped  queued  processing  wasted
+    editors  lazy          7          3        4       0           0       0
+             eager         4          3        1       0           0       1
+
+    TICKS    kernel  sort  process  help  script  used  charged
+    editors  lazy       0        6     0       6    12       12
+             eager      0        8     0       6    14        6
+    (idle)   lazy       -        -     -       -    68       68
+             eager      -        -     -       -    66       74
+
+    SENDERS  kernel  requests  resent  answered  gave up  waiting  mean wait  worst wait  stale
+    editors  lazy           3       4         2        1        0         28          40      1
+             eager          3       1         3        0        0         28          38      0
+
+    """
+
+  expect_report(scenario, expected)
+}
+
+test "a pushed-out packet is charged for its sorting, and is no longer waiting" with scenarios {
+  scenario = """
+    ticks 50
+    sort 2
+    receiver maps
+      priority 1
+      script compute 1_000
+    receiver readers
+      queue 3
+      drop oldest
+      traffic every 5
+    receiver editors
+      queue 3
+      traffic at 1 2 3 4
+    """
+
+  expected = """
+    REQUESTS  kernel  completed  mean delay  worst delay  oldest waiting  in time
+    maps      lazy            0           -            -               -        -
+              eager           0           -            -               -        -
+    readers   lazy            0           -            -              15        -
+              eager           0           -            -              50        -
+    editors   lazy            0           -            -              49        -
+              eager           0           -            -              49        -
+
+    PACKETS  kernel  arrived  delivered  dropped  queued  processing  wasted
+    maps     lazy          0          0        0       0           0       0
+             eager         0          0        0       0           0       0
+    readers  lazy         10          0        7       3           0       0
+             eager        10          0        0      10           0       0
+    editors  lazy          4          0        1       3           0       0
+             eager         4          0        0       3           1       0
+
+    TICKS    kernel  sort  process  help  script  used  charged
+    maps     lazy       0        0     0      22    22       22
+             eager      0        0     0       0     0        0
+    readers  lazy      20        0     0       0    20       20
+             eager     20       10     0       0    30        0
+    editors  lazy       8        0     0       0     8        8
+             eager      8       12     0       0    20        0
+    (idle)   lazy       -        -     -       -     0        0
+             eager      -        -     -       -     0       50
+
+    """
+
+  expect_report(scenario, expected)
+}
+
+test "with drop oldest, a flooded receiver's replies reach senders who are still waiting"
+    with scenarios {
+  scenario = """
+    ticks 20_000
+    sort 0
+    receiver readers
+      queue 8
+      cost 8
+      deadline 200
+      patience 400
+      drop oldest
+      script receive, compute 90, reply
+      traffic every 20
+    """
+
+  expected = """
+    REQUESTS  kernel  completed  mean delay  worst delay  oldest waiting  in time
+    readers   lazy          200         239          240             160      200
+              eager         130       1,322        1,376           1,280      139
+
+    PACKETS  kernel  arrived  delivered  dropped  queued  processing  wasted
+    readers  lazy      1,000        200      792       8           0       0
+             eager     1,000        131      861       8           0     861
+
+    TICKS    kernel  sort  process  help  script    used  charged
+    readers  lazy       0    1,600     0  18,400  20,000   20,000
+             eager      0    8,000     0  12,000  20,000   19,992
+    (idle)   lazy       -        -     -       -       0        0
+             eager      -        -     -       -       0        8
+
+    SENDERS  kernel  requests  resent  answered  gave up  waiting  mean wait  worst wait  stale
+    readers  lazy       1,000       0       200      782       18        364         400      0
+             eager      1,000       0         2      978       20        396         400    128
+
+    """
+
+  expect_report(scenario, expected)
+}
+
+test "a mistake in drop is refused like any other" with scenarios {
+  (input, message) = each(
+    (
+      "receiver readers\n  queue 4\n  drop random\n",
+      "line 3: expected `newest` or `oldest`, but found `random`",
+    ),
+    ("receiver readers\n  drop\n", "line 2: expected `newest` or `oldest`, but found nothing"),
+    ("receiver readers\n  drop oldest\n  drop newest\n", "line 3: `drop` is given twice"),
+  )
+
+  with_tool(() => {
+    expect run_command("", input)
+      == CommandResult { exit_code: 1, stderr: "receivers: {message}\n" }
+  })
+}

@@ -1,5 +1,7 @@
 // Reads a scenario file. README.md describes the format.
-import ./scenario { Flow, Positive, ReceiverPlan, Scenario, Script, Step, Ticks, max_number }
+import ./scenario {
+  DropRule, Flow, Positive, ReceiverPlan, Scenario, Script, Step, Ticks, max_number,
+}
 
 pub data Error { line: Int?, message: Text }
 
@@ -79,6 +81,7 @@ fn set_for_receiver(edit plan: ReceiverPlan, keyword: Str, value: Str) {
   match keyword {
     "priority" => plan.priority = number(value, least: -max_number)
     "queue" => plan.capacity = positive(value)
+    "drop" => plan.drop_rule = drop_rule(value)
     "cost" => plan.cost = positive(value)
     "deadline" => plan.deadline = ticks(value)
     "helper" if value.is_empty() => plan.has_helper = true
@@ -88,10 +91,14 @@ fn set_for_receiver(edit plan: ReceiverPlan, keyword: Str, value: Str) {
     "script" => plan.script = script(value)
     "traffic" => plan.flows.append(flows(value))
     else => fail expected(
-      "priority, queue, cost, deadline, helper, resend, patience, script, traffic or receiver",
+      "priority, queue, drop, cost, deadline, helper, resend, patience, script, traffic or receiver",
       keyword,
     )
   }
+}
+
+fn drop_rule(text: Str) -> DropRule {
+  DropRule.from_name(text) else fail expected("`newest` or `oldest`", text)
 }
 
 fn script(text: Str) -> Script {

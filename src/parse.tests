@@ -11,6 +11,7 @@ const full = """
   receiver web
     priority -2
     queue 3
+    drop oldest
     cost 4
     deadline 0
     helper
@@ -33,6 +34,7 @@ test "every setting is read" {
     name: "web",
     priority: -2,
     capacity: 3,
+    drop_rule: :oldest,
     cost: 4,
     deadline: 0,
     has_helper: true,
@@ -56,6 +58,7 @@ test "what isn't set has the default that README.md gives" {
     name: "a",
     priority: 0,
     capacity: 16,
+    drop_rule: :newest,
     cost: 10,
     deadline: none,
     has_helper: false,
@@ -132,6 +135,7 @@ test "a mistake in the machine's settings is named, with its line" {
   expect problem("ticks 1000000000000000000\nreceiver a") == "accepted"
   expect problem("sort 1\nsort 1") == "line 2: `sort` is given twice"
   expect problem("queue 1").contains("seed or receiver, but found `queue`")
+  expect problem("drop oldest").contains("seed or receiver, but found `drop`")
 }
 
 test "a mistake in a receiver is named, with its line" {
@@ -143,6 +147,8 @@ test "a mistake in a receiver is named, with its line" {
     ("ticks 5", "traffic or receiver, but found `ticks`"),
     ("priority high", "from -10^18 to 10^18"),
     ("queue 0", "from 1 to"),
+    ("drop oldest newest", "but found `oldest newest`"),
+    ("drop Oldest", "but found `Oldest`"),
     ("cost 1 2", "but found `1 2`"),
     ("helper no", "nothing after `helper`"),
     ("script", "`reply`, but found nothing"),
