@@ -88,3 +88,16 @@ grep -q '^SENDERS' report
 awk '{ print } /^helper/ { print "resend 20\npatience 600" }' wide > wide_senders
 check wide_senders 10000000 1000000
 grep -q '^SENDERS' report
+
+# Most arrivals push a packet out of a queue of a million, often from behind a partly processed one.
+cat > push_out <<END
+ticks 100_000_000
+receiver readers
+  queue 1_000_000
+  drop oldest
+  cost 40
+  patience 6_000_000
+  script receive, compute 60, reply
+  traffic every 10
+END
+check push_out 100000000 10000000
