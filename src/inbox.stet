@@ -32,6 +32,11 @@ pub type Inbox {
   claim @progress < @cost and (@progress == 0 or @raw.size > 0)
   // All the processing went into packets that were kept, or that are counted as wasted.
   claim @processing_ticks == (@delivered + @ready.size + @wasted) * @cost + @progress
+  // Those ticks stay with the packets that had them: no packet that has had any loses its place to
+  // an arrival.
+  claim every pub method except [process, deliver] {
+    every at in 0..(old self).started_count() { @packets().get(at) == (old self).packets().get(at) }
+  }
   // The lazy kernel drops a packet only as one arrives.
   claim every pub method except [admit] {
     if @policy is :lazy { @dropped == old @dropped }
@@ -88,9 +93,21 @@ pub fn Inbox.admit(edit self, packet: Packet, is_backlog_full: Bool = false) -> 
   // Nobody sends a copy after being acknowledged.
   proved require not @acknowledged.has(packet.request)
 
-  claim @arrived == old @arrived + 1 and @dropped == old @dropped + Int(not result)
-  claim if @policy is :lazy { result == not (old self).is_full() }
-  claim @processing_ticks == old @processing_ticks
+  claim @arrived == old @arrived + 1 and @processing_ticks == old @processing_ticks
+
+  // An arrival that stays joins the back, and the others keep their order. In the lazy kernel, a
+  // full queue costs exactly one packet, and the eager kernel never pushes one out.
+  spec before = (old self).packets()
+  spec started = (old self).started_count()
+  claim if @policy is :lazy and (old self).is_full() {
+    @dropped == old @dropped + 1
+      and result == (@drop_rule is :oldest and started < before.size)
+      and @packets() == if result { before.without(started) + [packet] } else { before }
+  } else {
+    @dropped == old @dropped + Int(not result)
+      and result == (@policy is :lazy or not is_backlog_full)
+      and @packets() == if result { before + [packet] } else { before }
+  }
 
   has_room = match @policy {
     :lazy => @raw.size + @ready.size < @capacity or (@drop_rule is :oldest and @push_out_oldest())
@@ -155,6 +172,14 @@ pub spec fn Inbox.has_requests_below(self, limit: Int) -> Bool {
 }
 
 pub spec fn Inbox.raw_count(self) -> Int { @raw.size }
+
+// Returns the packets that are still here, in the order that the task would get them.
+spec fn Inbox.packets(self) -> [Packet] { @ready.into_list() + @raw.into_list() }
+
+// Returns how many of those, from the front, have had any processing, going by the ticks spent.
+spec fn Inbox.started_count(self) -> Int {
+  @processing_ticks.ceil_div(@cost) - @delivered - @wasted
+}
 
 // Returns how many packets have had all their processing, going by the ticks spent.
 spec fn Inbox.packets_processed(self) -> Int { @processing_ticks / @cost }

@@ -22,10 +22,12 @@ pub type Machine {
   claim @now == @idle_ticks + @receivers.sum(receiver => receiver.ticks_used())
   claim @now == @uncharged_ticks + @receivers.sum(receiver => receiver.charged)
   claim every receiver in @receivers { receiver.inbox.policy == @policy }
-  // Each receiver has the queue, the cost, the helper and the senders that the scenario gave it.
+  // Each receiver has the queue, the drop rule, the cost, the helper and the senders that the
+  // scenario gave it.
   claim @receivers.size == @scenario.receivers.size
   claim every id, plan in @scenario.receivers {
     @receivers[id].inbox.capacity == plan.capacity
+      and @receivers[id].inbox.drop_rule == plan.drop_rule
       and @receivers[id].inbox.cost == plan.cost
       and @receivers[id].has_helper == plan.has_helper
       and @receivers[id].senders?.first_gap == plan.resend
@@ -153,8 +155,8 @@ pub inline fn Machine.sort(edit self, arrival: Arrival, ticks: Ticks) {
       == old @receivers[arrival.receiver].sorting_ticks + ticks
     and @now == old @now + ticks
 
-  // In the lazy kernel, an arrival is dropped exactly if its own receiver's queue is full, and it
-  // changes nothing for anyone else.
+  // In the lazy kernel, an arrival costs its own receiver one packet if that queue is full, and
+  // none otherwise. It changes nothing for anyone else.
   claim if @policy is :lazy {
     every id, before in old @receivers {
       if id == arrival.receiver {
