@@ -2,8 +2,8 @@
 Simulates one CPU under two kernels, gives both the same requests and task scripts, and compares them.
 
 - The **lazy** kernel's interrupt handler only sorts each arrival into its receiver's bounded queue,
-  or drops it if that queue is full. The costly processing waits until the receiver asks for a
-  packet, or its helper runs, and happens at that receiver's priority and expense.
+  and drops a packet if that queue is full. The costly processing waits until the receiver asks for
+  a packet, or its helper runs, and happens at that receiver's priority and expense.
 - The **eager** kernel processes every packet at interrupt time, out of one shared backlog, and
   charges whichever task it interrupted.
 
@@ -89,6 +89,30 @@ copy is sent then or later.
 Neither kernels nor tasks can tell copies apart, or know that a sender has gone. Each copy is an
 ordinary packet in the first three tables, with its own arrival time for delays and deadlines.
 
+## A full queue that favors new requests
+Give the readers in examples/impatient.txt `patience 3_000`. The lazy kernel completes 4,774 of their
+requests, but its full queue turns the newcomers away and keeps packets whose senders will have gone
+by the time they're served:
+
+    SENDERS  kernel  requests  resent  answered  gave up  waiting  mean wait  worst wait  stale
+    readers  lazy      21,983       0       820   21,163        0      2,896       3,000  3,954
+             eager     21,983       0       795   21,188        0      2,898       3,000     38
+
+Give them `drop oldest` too, and an arrival at the full queue pushes out an old packet and joins the
+back. The lazy kernel completes and drops just as many as before, but nearly every reply is now an
+answer. The eager kernel ignores the setting:
+
+    SENDERS  kernel  requests  resent  answered  gave up  waiting  mean wait  worst wait  stale
+    readers  lazy      21,983       0     4,769   17,214        0      2,546       3,000      5
+             eager     21,983       0       795   21,188        0      2,898       3,000     38
+
+The packet that goes is the first to have arrived of those that have had no processing, so none is
+wasted. If every packet in the queue has had some, the arrival is dropped. Making room takes no
+ticks. A packet that's pushed out counts under `dropped`, and its sender isn't told.
+
+A helper can undo most of the gain, since what it has processed can't be pushed out. With `helper` as
+well, the lazy kernel answers only 827 of those readers.
+
 ## Writing a scenario
 Each line has one setting, and `#` starts a comment. Numbers are whole, go up to 10^18, and may have
 underscores. The machine's settings come first.
@@ -157,13 +181,18 @@ And in the lazy kernel, for first and resent copies alike:
   gives it work.
 - A receiver's packets are processed only while its task waits in `receive` with no processed packet
   to take, unless it has a helper.
-- An arrival is dropped exactly when its own receiver's queue is full, and never later. Sorting it
-  changes no other receiver's queue or bill.
-- Processing is spent only on packets that are kept.
+- An arrival at a full queue costs exactly one of that receiver's packets, and none is dropped at any
+  other time. The queue never holds more than its size. Sorting an arrival changes no other
+  receiver's queue or bill.
+- With `drop oldest`, the packet that goes is the one nearest the front that has had no processing.
+  If there's none, or with `drop newest`, it's the arrival. An arrival that stays joins the back, and
+  the others keep their order.
+- Processing is spent only on packets that are kept, so one that has had any is never pushed out.
 - Each receiver is charged exactly the ticks of its own sorting, processing (its helper's included)
   and script.
 
-And in the eager kernel, no task runs and the CPU isn't idle while a packet needs processing.
+And in the eager kernel, no task runs and the CPU isn't idle while a packet needs processing, and no
+arrival pushes out another packet.
 
 The proofs start from the parsed scenario, and stop at the counts that the report is made from. They
 take two definitions as given: what a scenario sends (src/sent.stet, which uses Stet's `random`), and
@@ -179,6 +208,8 @@ due, and when a sender gives up.
 - That senders do resend and give up, and at the right times, the order of copies within a tick,
   which request a reply answers, and the waits. The same model checks these, on those scenarios again
   with `resend` and `patience` added.
+- That packets reach a queue in the order of their arrival, so that the one nearest the front is the
+  oldest. The model checks all those scenarios again with `drop oldest` added.
 - That when sorting is free, a flood at a lower priority changes nothing for the other receivers.
 - That different `traffic` lines get different random gaps, and that changing one receiver's traffic
   leaves the others' alone.
