@@ -160,18 +160,18 @@ for a packet, `compute N` uses the CPU, `sleep N` waits without it, and `reply` 
 
 ## What's proved
 For every run that finishes, in both kernels:
-- The first copy of each request in the scenario reaches its own receiver's inbox once, and nothing
-  else does but resent copies. That covers random gaps, so both kernels get the same requests at the
-  same times. From the tick that any copy is due until it's sorted, the CPU does nothing but sort.
-- Each receiver's arrivals equal exactly those delivered, dropped, queued or being processed. Each
-  delivered one is a packet that its task has replied to or is working on.
+- Each request in the scenario arrives once, at its own receiver. The only other arrivals are resent
+  copies. Both kernels get the same requests at the same times, even with random gaps.
+- From the tick that a packet is due until it's sorted, the CPU does nothing but sort.
+- Each receiver's arrivals equal exactly those delivered, dropped, queued or being processed. Those
+  delivered equal its task's replies, plus the one that it's working on, if any.
 - For a receiver with `resend` or `patience`, every request is answered, given up or waiting, and one
   that's over never waits again. Arrivals equal requests plus resent copies, and completed replies
   equal answers plus stale ones.
 - No copy of a request arrives once another has been processed and kept. A copy is sent only for a
   request that's still waiting, and is due before its sender's patience runs out.
-- The ticks used add up to the length of the run, idle ones included, and so do the ticks charged,
-  with those billed to nobody.
+- Counting the `(idle)` row, the ticks used add up to the length of the run, and so do the ticks
+  charged.
 - The CPU is never idle while a task or a helper could use it.
 - The report is made from a whole run of each kernel, on the same scenario.
 
@@ -194,22 +194,26 @@ And in the lazy kernel, for first and resent copies alike:
 And in the eager kernel, no task runs and the CPU isn't idle while a packet needs processing, and no
 arrival pushes out another packet.
 
-The proofs start from the parsed scenario, and stop at the counts that the report is made from. They
-take two definitions as given: what a scenario sends (src/sent.stet, which uses Stet's `random`), and
-when a receiver has work (`has_work` and `wake_time` in src/receiver.stet). The second goes by the
-step that a task is on, and moving through the script is only tested. So is when a resent copy falls
-due, and when a sender gives up.
+The proofs start once the scenario has been read, and stop at the counts that the report is made
+from. These rules also rest on four things that aren't proved:
+- **That a queue is served from the front.** The rules on which packet goes assume that packets are
+  processed and delivered in their order in the queue. That's only tested.
+- **What a scenario sends.** src/sent.stet defines it, using Stet's `random`.
+- **When a receiver has work.** `has_work` and `wake_time` in src/receiver.stet define it, by the
+  step that the task is on. Moving from step to step is only tested.
+- **When a resent copy is due, and when a sender gives up.** Both are only tested.
 
 ## What's only tested
 - That tasks follow their scripts, turns among equal priorities, when a helper goes ahead of its
-  task, the delays, the deadlines, and the eager kernel's drops, the order of its backlog and whom
-  it charges. Both kernels are compared with a separate model that goes one tick at a time, on 2,000
-  random scenarios with steady and random gaps.
+  task, the arrival time that a packet carries, the delays and the deadlines. Also the eager
+  kernel's drops, the order of its backlog and whom it charges. Both kernels are compared with a
+  separate model that goes one tick at a time, on 2,000 random scenarios with steady and random gaps.
 - That senders do resend and give up, and at the right times, the order of copies within a tick,
   which request a reply answers, and the waits. The same model checks these, on those scenarios again
   with `resend` and `patience` added.
-- That packets reach a queue in the order of their arrival, so that the one nearest the front is the
-  oldest. The model checks all those scenarios again with `drop oldest` added.
+- That packets join a queue, are processed and are delivered in the order of their arrival, so that
+  the one nearest the front is the oldest. The model checks all those scenarios again with
+  `drop oldest` added.
 - That when sorting is free, a flood at a lower priority changes nothing for the other receivers.
 - That different `traffic` lines get different random gaps, and that changing one receiver's traffic
   leaves the others' alone.
