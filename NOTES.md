@@ -1,12 +1,7 @@
 # Notes
 
 ## Open questions
-- Which packets can `drop oldest` push out? The ticket says "the oldest packet that it can". Rule 2
-  forbids dropping one that has had any processing, so it takes the oldest that has had none, and
-  drops the arrival itself if there isn't one. So once a helper has processed a full queue,
-  `drop oldest` acts like `drop newest` until the task takes a packet. Is that what you want?
-
-The owner has accepted every earlier reading, and they're listed last, as decided.
+None. The owner has accepted every earlier reading, and they're listed last, as decided.
 
 ## Rules that must always hold
 A packet is any copy of a request, whether it's the first or a resent one. Rules 1 to 3, 6, 8 and
@@ -74,3 +69,6 @@ A packet is any copy of a request, whether it's the first or a resent one. Rules
   that has only just gone to sleep, which can then pay for a whole flood.
 - `(idle)` is accepted as a name, though the report has a row of that name, and so is a name that
   prints as blank, such as a no-break space.
+- `drop oldest` never pushes out a packet that has had any processing, even though a helper then
+  undoes most of the gain.
+- With `resend` alone, unanswered requests add up in memory. Nothing limits a run's events.
