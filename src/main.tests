@@ -629,3 +629,65 @@ test "a mistake in drop is refused like any other" with scenarios {
       == CommandResult { exit_code: 1, stderr: "receivers: {message}\n" }
   })
 }
+
+test "a comment ends at a lone CR" with scenarios {
+  expected = """
+    REQUESTS  kernel  completed  mean delay  worst delay  oldest waiting  in time
+    web       lazy       10,000          13           13               -        -
+              eager      10,000          13           13               -        -
+
+    PACKETS  kernel  arrived  delivered  dropped  queued  processing  wasted
+    web      lazy     10,000     10,000        0       0           0       0
+             eager    10,000     10,000        0       0           0       0
+
+    TICKS   kernel    sort  process  help  script     used  charged
+    web     lazy    10,000  100,000     0  20,000  130,000  130,000
+            eager   10,000  100,000     0  20,000  130,000   20,000
+    (idle)  lazy         -        -     -       -  870,000  870,000
+            eager        -        -     -       -  870,000  980,000
+
+    """
+
+  expect_report("receiver web # site\rtraffic every 100\r", expected)
+}
+
+test "a scenario may mix its line endings" with scenarios {
+  scenario = "# two sites\rticks 100\r\nreceiver web\n# a steady trickle\r  traffic every 50\r\r"
+    + "receiver maps # once\r\n  traffic at 20"
+  expected = """
+    REQUESTS  kernel  completed  mean delay  worst delay  oldest waiting  in time
+    web       lazy            2          13           13               -        -
+              eager           2          13           13               -        -
+    maps      lazy            1          13           13               -        -
+              eager           1          13           13               -        -
+
+    PACKETS  kernel  arrived  delivered  dropped  queued  processing  wasted
+    web      lazy          2          2        0       0           0       0
+             eager         2          2        0       0           0       0
+    maps     lazy          1          1        0       0           0       0
+             eager         1          1        0       0           0       0
+
+    TICKS   kernel  sort  process  help  script  used  charged
+    web     lazy       2       20     0       4    26       26
+            eager      2       20     0       4    26        4
+    maps    lazy       1       10     0       2    13       13
+            eager      1       10     0       2    13        2
+    (idle)  lazy       -        -     -       -    61       61
+            eager      -        -     -       -    61       94
+
+    """
+
+  with_tool(() => {
+    write_file("fire.txt", scenario)
+    expect run_command("fire.txt") == CommandResult { stdout: expected }
+  })
+}
+
+test "each line ending counts once in a message's line number" with scenarios {
+  input = "ticks 100\r\nreceiver web # site\r\r\n  cost 5\n\r  queue none\r"
+  message = "line 6: expected a whole number from 1 to 10^18, but found `none`"
+  with_tool(() => {
+    expect run_command("", input)
+      == CommandResult { exit_code: 1, stderr: "receivers: {message}\n" }
+  })
+}
