@@ -1,3 +1,4 @@
+import random
 import ./traffic { Traffic }
 
 const full = """
@@ -165,6 +166,45 @@ test "a mistake in a receiver is named, with its line" {
 
   found = problem("receiver a\n{line}")
   expect found.starts_with("line 2: ") and found.contains(message)
+}
+
+// Ends each line with LF, CR LF or CR at random, and gives about half of them a comment.
+fn with_mixed_endings(lines: [Str], seed: Int) -> Text {
+  var rng = random.new(seed), text = ""
+  for line in lines {
+    text.add(line)
+    if rng.chance(0.5) { text.add("# queue 9") }
+
+    // Straight after a CR, an LF would be the rest of that line ending.
+    first_choice = Int(text.ends_with("\r"))
+    text.add(["\n", "\r\n", "\r"][rng.between(first_choice, 2)])
+  }
+
+  text
+}
+
+test "a scenario reads the same with any mix of line endings, and a mistake keeps its line" {
+  (lines, seed) = (full.lines(), each(0..200))
+  text = with_mixed_endings(lines, seed)
+  expect parse(text) == parse(full)
+
+  var wrong = copy lines
+  at = seed % lines.size
+  wrong.insert(at, "mistake")
+  expect problem(with_mixed_endings(wrong, seed)).starts_with("line {at + 1}: ")
+}
+
+test "only LF and CR end a line, or a comment" {
+  // These cover every control character, and Unicode's line and paragraph separators.
+  character = Char.of(u32(each(0..0x2100))) else panic("it's below the surrogates")
+  found = problem("receiver a # site{character}mistake")
+  if character is '\n' | '\r' {
+    expect found.starts_with("line 2: ")
+  } else {
+    expect found == "accepted"
+    expect problem("receiver a\ncost 1{character}queue 2").starts_with("line 2: expected a whole")
+      or character == '#'
+  }
 }
 
 test "a damaged file is read or refused, without a panic" (position: u16, new_byte: u8?) {
