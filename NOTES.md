@@ -27,6 +27,7 @@ A packet is any copy of a request, whether it's the first or a resent one. Rules
 13. An arrival at my full queue costs exactly one packet, which is mine, and my queue never holds
     more than its size.
 14. `drop oldest` changes nothing in the eager kernel, and a scenario without it isn't slowed down.
+15. A scenario reads the same with any of the three line endings.
 
 ## Other rules
 - Within a tick, sleeps end first, then packets arrive, and then the CPU works. Ties go by the order

@@ -114,8 +114,10 @@ A helper can undo most of the gain, since what it has processed can't be pushed 
 well, the lazy kernel answers only 827 of those readers.
 
 ## Writing a scenario
-Each line has one setting, and `#` starts a comment. Numbers are whole, go up to 10^18, and may have
-underscores. The machine's settings come first.
+Each line has one setting, and `#` starts a comment. A line, and any comment on it, ends at LF, at
+CR LF or at a lone CR, and at nothing else. A scenario may mix them, and each counts as one line
+ending in a message's line number. Numbers are whole, go up to 10^18, and may have underscores. The
+machine's settings come first.
 
 | Setting | Default | Meaning |
 |-|-|-|
@@ -217,9 +219,9 @@ from. These rules also rest on four things that aren't proved:
 - That when sorting is free, a flood at a lower priority changes nothing for the other receivers.
 - That different `traffic` lines get different random gaps, and that changing one receiver's traffic
   leaves the others' alone.
-- Reading scenarios and printing the report. Every figure is read back from under its heading and
-  compared with the model's, on 200 scenarios with and without senders. The reports above are
-  checked too.
+- Reading scenarios, with any mix of line endings, and printing the report. Every figure is read back
+  from under its heading and compared with the model's, on 200 scenarios with and without senders.
+  The reports above are checked too.
 - That a run finishes, that its clock stops only when something happens, and that requests that are
   over leave nothing behind. Time and memory were measured by hand.
 

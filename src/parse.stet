@@ -21,10 +21,15 @@ type Parser {
 }
 
 pub fn parse(text: Str) -> Scenario fails Error {
-  var parser = Parser {}
-  for index, line in text.trim_prefix("\u{feff}").lines() {
-    parser.read_line(line.cut('#').0.trim()) catch mistake {
-      fail Error { line: index + 1, message: mistake.message }
+  var parser = Parser {}, line_number = 0
+
+  // `lines` splits at LF and CR LF, so each CR that it leaves is a lone one.
+  for part in text.trim_prefix("\u{feff}").lines() {
+    for line in part.split('\r') {
+      line_number += 1
+      parser.read_line(line.cut('#').0.trim()) catch mistake {
+        fail Error { line: line_number, message: mistake.message }
+      }
     }
   }
 
