@@ -89,6 +89,28 @@ test "each of the model's figures is printed in its own row, under its own headi
   }
 }
 
+// Returns the part of the wildfire example that comes before a receiver, and the rest.
+fn wildfire_cut_at(name: Str) -> (Text, Text) {
+  text = wildfire.utf8_lossy()
+  at = text.find_bytes("receiver {name}") else panic("the example has that receiver")
+  (text[..at], text[at..])
+}
+
+test "with free sorting, the wildfire's editors fare the same with the readers and without them" {
+  with_readers = wildfire.utf8_lossy().replace("sort 2", "sort 0")
+  without_readers = "sort 0\n" + wildfire_cut_at("editors").1
+  expect printed(report_of(parse.parse(without_readers)), "editors", :lazy)
+    == printed(report_of(parse.parse(with_readers)), "editors", :lazy)
+}
+
+test "an idle receiver that's listed first changes no other row of the wildfire" {
+  (settings, receivers) = wildfire_cut_at("readers")
+  usual = report_of(parse.parse(settings + receivers))
+  with_spare = report_of(parse.parse("{settings}receiver spare\n{receivers}"))
+  (name, policy) = (each("readers", "editors", "maps", "(idle)"), each(Policy.all))
+  expect printed(with_spare, name, policy) == printed(usual, name, policy)
+}
+
 test "the wildfire example always gives the report that README.md shows" {
   lines = report_of(parse.parse(wildfire.utf8_lossy()))
     .lines()
