@@ -232,8 +232,11 @@ test "if sorting is free, a flood at a lower priority changes nothing for the ot
   )
   quiet = Scenario { ..sample, sort_cost: 0 }
   var flooded = copy quiet
-  flooded.receivers.push(ReceiverPlan { name: "flooded", priority: -2, flows: steady(1) })
-  expect totals(run(flooded, :lazy))[..quiet.receivers.size] == totals(run(quiet, :lazy))
+  place = each(0..=quiet.receivers.size)
+  flooded.receivers.insert(place, ReceiverPlan { name: "flooded", priority: -2, flows: steady(1) })
+  var others = totals(run(flooded, :lazy))
+  others.remove(place)
+  expect others == totals(run(quiet, :lazy))
 }
 
 test "a lower priority's sorting can put a reply behind a higher priority, but its own work waits" {

@@ -9,6 +9,16 @@ pub spec fn packets_sent(scenario: Scenario, id: Size, before: Int) -> Int {
   packets_in_flows(plan.flows, random.stream(scenario.seed, id), before)
 }
 
+// A receiver is sent the same requests at the same times in any two scenarios that give it the same
+// seed, name and flows, whichever other receivers they have, and in whatever order.
+pub proof fn other_receivers_are_ignored(a: Scenario, in_a: Size, b: Scenario, in_b: Size) {
+  require a.seed == b.seed and in_a < a.receivers.size and in_b < b.receivers.size
+  require a.receivers[in_a].name == b.receivers[in_b].name
+  require a.receivers[in_a].flows == b.receivers[in_b].flows
+
+  claim every time: Int { packets_sent(a, in_a, time) == packets_sent(b, in_b, time) }
+}
+
 // Each flow draws its gaps from a generator of its own, which it starts with the next of `seeds`.
 pub spec fn packets_in_flows(flows: [Flow], seeds: Rng, before: Int) -> Int {
   last = flows.last() else return 0

@@ -1,3 +1,4 @@
+import ./samples
 import ./scenario { Positive, ReceiverPlan, max_number }
 
 fn steady(from: Ticks, until: Ticks, gap: Positive) -> Flow {
@@ -39,6 +40,44 @@ test "random gaps cover their range, and depend only on the seed" {
 test "one receiver's traffic doesn't change another's" (seed: Int) {
   expect arrivals(100, [[jittery, jittery], [jittery]], seed).filter(arrival => arrival.1 == 1)
     == arrivals(100, [[], [jittery]], seed)
+}
+
+// Returns when the requests of the receiver with this name arrive.
+fn times_for(name: Str, scenario: Scenario) -> List<Int> {
+  var times = List<Int>()
+  for arrival in Traffic(scenario) {
+    if scenario.receivers[arrival.receiver].name == name { times.push(arrival.time) }
+  }
+
+  times
+}
+
+test "my requests come at the same times, whichever other receivers there are and in any order" {
+  seed = each(0..500)
+  scenario = samples.scenario(seed)
+  mine = scenario.receivers[each(0..scenario.receivers.size)]
+  var receivers = samples.scenario(seed + 1).receivers
+    .map(other => ReceiverPlan { ..other, name: "other {other.name}" })
+
+  receivers.push(mine)
+  var rng = random.new(seed)
+  rng.shuffle(edit receivers)
+  expect times_for(mine.name, Scenario { ..scenario, receivers }) == times_for(mine.name, scenario)
+}
+
+test "each name gets its own gaps from the same line, under each seed" {
+  long = "w".repeat(100)
+  names: List<Text> = ["web1", "web2", "Web1", "1web", "web10", "wéb1", "{long}1", "{long}2"]
+  flows: List<Flow> = [Flow { from: 0, until: max_number, min_gap: 10, max_gap: 50 }]
+  var sequences = Set<List<Int>>()
+  for seed in 0..3 {
+    for name in names {
+      receivers: List<ReceiverPlan> = [ReceiverPlan { name, flows }]
+      sequences.add(times_for(name, Scenario { ticks: 1000, seed, receivers }))
+    }
+  }
+
+  expect sequences.size == 3 * names.size
 }
 
 test "no two flows get the same random gaps, whether or not they share a receiver or a seed" {
