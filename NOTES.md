@@ -28,6 +28,8 @@ A packet is any copy of a request, whether it's the first or a resent one. Rules
     more than its size.
 14. `drop oldest` changes nothing in the eager kernel, and a scenario without it isn't slowed down.
 15. A scenario reads the same with any of the three line endings.
+16. My requests come at the same times, whichever other receivers the scenario has, and in whatever
+    order.
 
 ## Other rules
 - Within a tick, sleeps end first, then packets arrive, and then the CPU works. Ties go by the order
@@ -53,8 +55,8 @@ A packet is any copy of a request, whether it's the first or a resent one. Rules
   idle since.
 - A mean delay or wait is rounded to the nearest tick, with halves going up.
 - Traffic may be listed in any order. What's due after the run has ended never arrives.
-- Random gaps depend on the seed, the receiver's position and its own `traffic` lines, so changing
-  one receiver's traffic leaves the others' alone.
+- A `traffic` line's random gaps go by its place among its receiver's lines, where each time after
+  `at` counts as a line. So adding a line above it changes them, and adding one below doesn't.
 - A scenario is refused if it has no receiver, repeats a name, or gives a setting twice.
 
 ### Decided by the owner

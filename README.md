@@ -16,34 +16,34 @@ option or a file that it can't read, and 3 if it can't write the report. A close
 `| head`, ends it quietly with 141.
 
 In that example, readers swamp a wildfire page for 600,000 of its million ticks. The lazy kernel
-publishes every update within 5,000 ticks. The eager one loses over half of them, keeps others
+publishes every update within 5,200 ticks. The eager one loses over half of them, keeps others
 waiting until the flood ends, and bills the flood to the task that draws the maps.
 
     REQUESTS  kernel  completed  mean delay  worst delay  oldest waiting  in time
-    readers   lazy        4,774       4,127        8,227               -        -
-              eager         833      23,447      607,688               -        -
-    editors   lazy          161       2,574        4,821               -      161
-              eager          73      73,633      604,939               -       65
+    readers   lazy        4,777       4,123        8,673               -        -
+              eager         831      23,506      607,684               -        -
+    editors   lazy          157       2,594        5,155               -      157
+              eager          72      73,633      605,221               -       64
     maps      lazy            0           -            -               -        -
               eager           0           -            -               -        -
 
     PACKETS  kernel  arrived  delivered  dropped  queued  processing  wasted
-    readers  lazy     21,983      4,774   17,209       0           0       0
-             eager    21,983        833   21,150       0           0  13,939
-    editors  lazy        161        161        0       0           0       0
-             eager       161         73       88       0           0      27
+    readers  lazy     22,081      4,777   17,304       0           0       0
+             eager    22,081        831   21,250       0           0  13,932
+    editors  lazy        157        157        0       0           0       0
+             eager       157         72       85       0           0      30
     maps     lazy          0          0        0       0           0       0
              eager         0          0        0       0           0       0
 
     TICKS    kernel    sort  process  help   script     used  charged
-    readers  lazy    43,966  190,960     0  295,988  530,914  530,914
-             eager   43,966  590,880     0   51,646  686,492   52,612
-    editors  lazy       322    5,480   960   64,722   71,484   71,484
-             eager      322    4,000     0   29,346   33,668   31,992
+    readers  lazy    44,162  191,080     0  296,174  531,416  531,416
+             eager   44,162  590,520     0   51,522  686,204   52,530
+    editors  lazy       314    5,440   840   63,114   69,708   69,708
+             eager      314    4,080     0   28,944   33,338   31,464
     maps     lazy         0        0     0  205,000  205,000  205,000
-             eager        0        0     0   90,000   90,000  703,128
-    (idle)   lazy         -        -     -        -  192,602  192,602
-             eager        -        -     -        -  189,840  212,268
+             eager        0        0     0   90,000   90,000  703,288
+    (idle)   lazy         -        -     -        -  193,876  193,876
+             eager        -        -     -        -  190,458  212,718
 
 | Column | Meaning |
 |-|-|
@@ -63,16 +63,16 @@ examples/impatient.txt is the same wildfire, with editors who resend after 1,000
 after 10,000. With their helper, the lazy kernel acknowledges every update before a copy is due:
 
     SENDERS  kernel  requests  resent  answered  gave up  waiting  mean wait  worst wait  stale
-    editors  lazy         161       0       161        0        0      2,574       4,821      0
-             eager        161     281        61      100        0      7,265      10,000     12
+    editors  lazy         157       0       157        0        0      2,594       5,155      0
+             eager        157     272        59       98        0      7,275      10,000     14
 
 Without the `helper` line, an update isn't acknowledged until the task gets to it. Its editor sends
-copies meanwhile, the task publishes those too, and nearly a third of the editors give up. The eager
-kernel has no use for a helper, so its row is the same:
+copies meanwhile, the task publishes those too, and nearly two thirds of the editors give up. The
+eager kernel has no use for a helper, so its row is the same:
 
     SENDERS  kernel  requests  resent  answered  gave up  waiting  mean wait  worst wait  stale
-    editors  lazy         161     159       109       51        1      4,954      10,000    121
-             eager        161     281        61      100        0      7,265      10,000     12
+    editors  lazy         157     325        53      102        2      7,599      10,000    287
+             eager        157     272        59       98        0      7,275      10,000     14
 
 | Column | Meaning |
 |-|-|
@@ -90,28 +90,28 @@ Neither kernels nor tasks can tell copies apart, or know that a sender has gone.
 ordinary packet in the first three tables, with its own arrival time for delays and deadlines.
 
 ## A full queue that favors new requests
-Give the readers in examples/impatient.txt `patience 3_000`. The lazy kernel completes 4,774 of their
+Give the readers in examples/impatient.txt `patience 3_000`. The lazy kernel completes 4,777 of their
 requests, but its full queue turns the newcomers away and keeps packets whose senders will have gone
 by the time they're served:
 
     SENDERS  kernel  requests  resent  answered  gave up  waiting  mean wait  worst wait  stale
-    readers  lazy      21,983       0       820   21,163        0      2,896       3,000  3,954
-             eager     21,983       0       795   21,188        0      2,898       3,000     38
+    readers  lazy      22,081       0       820   21,261        0      2,897       3,000  3,957
+             eager     22,081       0       792   21,289        0      2,898       3,000     39
 
 Give them `drop oldest` too, and an arrival at the full queue pushes out an old packet and joins the
 back. The lazy kernel completes and drops just as many as before, but nearly every reply is now an
 answer. The eager kernel ignores the setting:
 
     SENDERS  kernel  requests  resent  answered  gave up  waiting  mean wait  worst wait  stale
-    readers  lazy      21,983       0     4,769   17,214        0      2,546       3,000      5
-             eager     21,983       0       795   21,188        0      2,898       3,000     38
+    readers  lazy      22,081       0     4,772   17,309        0      2,547       3,000      5
+             eager     22,081       0       792   21,289        0      2,898       3,000     39
 
 The packet that goes is the first to have arrived of those that have had no processing, so none is
 wasted. If every packet in the queue has had some, the arrival is dropped. Making room takes no
 ticks. A packet that's pushed out counts under `dropped`, and its sender isn't told.
 
 A helper can undo most of the gain, since what it has processed can't be pushed out. With `helper` as
-well, the lazy kernel answers only 827 of those readers.
+well, the lazy kernel answers only 825 of those readers.
 
 ## Writing a scenario
 Each line has one setting, and `#` starts a comment. A line, and any comment on it, ends at LF, at
@@ -147,6 +147,12 @@ A receiver can have any number of `traffic` lines. A script has four kinds of st
 for a packet, `compute N` uses the CPU, `sleep N` waits without it, and `reply` completes the request.
 `receive` and `reply` take one tick each, and have to come in pairs.
 
+A receiver's random gaps depend only on the seed, its name and its own `traffic` lines. So adding,
+removing, renaming or reordering other receivers leaves its requests at the same times, but renaming
+a receiver changes its own gaps. Receivers with different names get different gaps, even from the
+same lines, and so do a receiver's separate lines. Packets that arrive in the same tick go in the
+order of their receivers.
+
 ## Limits
 - A helper can hold up its task for as long as a full queue takes to process. With
   `queue 1_000_000` and `traffic every 5`, a receiver completes 66,666 requests without a helper and
@@ -164,6 +170,8 @@ for a packet, `compute N` uses the CPU, `sleep N` waits without it, and `reply` 
 For every run that finishes, in both kernels:
 - Each request in the scenario arrives once, at its own receiver. The only other arrivals are resent
   copies. Both kernels get the same requests at the same times, even with random gaps.
+- The times of a receiver's requests depend only on the seed, its name and its own `traffic` lines,
+  whichever other receivers the scenario has, and in whatever order.
 - From the tick that a packet is due until it's sorted, the CPU does nothing but sort.
 - Each receiver's arrivals equal exactly those delivered, dropped, queued or being processed. Those
   delivered equal its task's replies, plus the one that it's working on, if any.
@@ -200,7 +208,7 @@ The proofs start once the scenario has been read, and stop at the counts that th
 from. These rules also rest on four things that aren't proved:
 - **That a queue is served from the front.** The rules on which packet goes assume that packets are
   processed and delivered in their order in the queue. That's only tested.
-- **What a scenario sends.** src/sent.stet defines it, using Stet's `random`.
+- **What a scenario sends.** src/sent.stet defines it, using Stet's `random` and `xxh`.
 - **When a receiver has work.** `has_work` and `wake_time` in src/receiver.stet define it, by the
   step that the task is on. Moving from step to step is only tested.
 - **When a resent copy is due, and when a sender gives up.** Both are only tested.
@@ -217,8 +225,7 @@ from. These rules also rest on four things that aren't proved:
   the one nearest the front is the oldest. The model checks all those scenarios again with
   `drop oldest` added.
 - That when sorting is free, a flood at a lower priority changes nothing for the other receivers.
-- That different `traffic` lines get different random gaps, and that changing one receiver's traffic
-  leaves the others' alone.
+- That different names, seeds and `traffic` lines get different random gaps.
 - Reading scenarios, with any mix of line endings, and printing the report. Every figure is read back
   from under its heading and compared with the model's, on 200 scenarios with and without senders.
   The reports above are checked too.

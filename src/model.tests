@@ -1,6 +1,7 @@
 // A slow, plain kernel to compare the real one with. It goes one tick at a time, keeps everything
 // in lists, and calls none of the program's code. It draws all of a run's traffic beforehand.
 import random
+import xxh
 import ./scenario { Policy, ReceiverPlan, Scenario, Step }
 
 // All that can be seen of a receiver at the end of a run.
@@ -74,11 +75,7 @@ type Model {
 }
 
 fn Model.new(scenario: Scenario, policy: Policy) -> Model {
-  processes = List.filled_by(scenario.receivers.size, id => Process {
-    plan: scenario.receivers[id],
-    sent: times_sent(scenario, id),
-  })
-
+  processes = scenario.receivers.map(plan => Process { plan, sent: times_sent(scenario, plan) })
   Model { scenario, policy, processes }
 }
 
@@ -131,10 +128,10 @@ fn Model.events(self) -> Int {
   })
 }
 
-// Each receiver has a stream of seeds, and each of its flows takes the next one for its gaps.
-fn times_sent(scenario: Scenario, id: Int) -> List<Int> {
-  var times = List<Int>(), seeds = random.stream(scenario.seed, id)
-  for flow in scenario.receivers[id].flows {
+// Each name has a stream of seeds, and each of its flows takes the next one for its gaps.
+fn times_sent(scenario: Scenario, plan: ReceiverPlan) -> List<Int> {
+  var times = List<Int>(), seeds = random.new(xxh.xxh64(plan.name, u64.wrap(scenario.seed)))
+  for flow in plan.flows {
     var gaps = random.new(seeds.next()), time = Int(flow.from)
     while time < flow.until and time < scenario.ticks {
       times.push(time)

@@ -137,13 +137,13 @@ test "README.md shows the impatient readers' rows, and then with drop oldest, an
 
   places = reports[..2].map(report => {
     figures = printed(report, "readers", :lazy)
-    expect figures.has(("completed", 4_774)) and figures.has(("dropped", 17_209))
+    expect figures.has(("completed", 4_777)) and figures.has(("dropped", 17_304))
     lines = report.lines().last_items(5).first_items(3).map(line => "    {line}")
     expect lines[0].starts_with("    SENDERS")
     readme.find_bytes(lines.join("\n")) else panic("README.md doesn't have the table")
   })
 
   expect places[0] < places[1]
-  expect printed(reports[2], "readers", :lazy).has(("answered", 827))
-  expect readme.contains("answers only 827 of those readers")
+  expect printed(reports[2], "readers", :lazy).has(("answered", 825))
+  expect readme.contains("answers only 825 of those readers")
 }

@@ -1,12 +1,14 @@
 // Says which packets a scenario sends, for the claims to compare a run with. None of this runs, and
 // it calls none of the code that it judges.
 import random { Rng }
+import xxh
 import ./scenario { Flow, Scenario }
 
 // Returns how many packets the scenario sends to a receiver before this time.
 pub spec fn packets_sent(scenario: Scenario, id: Size, before: Int) -> Int {
   plan = scenario.receivers.get(id) else return 0
-  packets_in_flows(plan.flows, random.stream(scenario.seed, id), before)
+  seeds = random.new(xxh.xxh64(plan.name, u64.wrap(scenario.seed)))
+  packets_in_flows(plan.flows, seeds, before)
 }
 
 // A receiver is sent the same requests at the same times in any two scenarios that give it the same

@@ -2,6 +2,7 @@
 // are the first copies of requests. It knows nothing of the kernel, so both kernels get the same
 // ones.
 import random
+import xxh
 import ./scenario { Flow, Scenario, Ticks }
 import ./sent { packets_from, packets_in_flows, packets_sent, seeds_after }
 
@@ -58,8 +59,9 @@ pub fn Traffic.new(scenario: Scenario) -> Traffic {
       }
     }
 
-    // Each flow has its own generator, so changing one receiver's traffic leaves the others' alone.
-    var seeds = random.stream(scenario.seed, receiver)
+    // Each flow has its own generator, and their seeds go by the receiver's name, so no other
+    // receiver has any say in them.
+    var seeds = random.new(xxh.xxh64(plan.name, u64.wrap(scenario.seed)))
     spec first_seeds = seeds
     spec earlier = sources
     for at, flow in plan.flows {

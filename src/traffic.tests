@@ -7,7 +7,7 @@ fn steady(from: Ticks, until: Ticks, gap: Positive) -> Flow {
 
 // Returns the time and the receiver of each arrival, given each receiver's flows.
 fn arrivals(ticks: Positive, flows: [List<Flow>], seed: Int = 0) -> List<(Int, Int)> {
-  receivers = flows.map(own => ReceiverPlan { name: "r", flows: own })
+  receivers = List.filled_by(flows.size, id => ReceiverPlan { name: "r{id}", flows: flows[id] })
   var found = List<(Int, Int)>()
   for arrival in Traffic(Scenario { ticks, seed, receivers }) {
     found.push((arrival.time, arrival.receiver))
