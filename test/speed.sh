@@ -13,9 +13,9 @@ packet_cost() {
     END { printf "%d\n", seconds * 1e9 / packets }'
 }
 
-# Takes a scenario's file, and the ticks in which it has about as many packets without `resend`.
+# Takes a scenario's file, and the ticks in which it has about as many packets with no senders.
 compare() {
-  sed "/resend/d; s/^ticks .*/ticks $2/" "$1" > plain
+  sed "/resend/d; /patience/d; s/^ticks .*/ticks $2/" "$1" > plain
 
   # A busy machine can slow down any one run.
   for _ in 1 2 3; do
@@ -27,6 +27,26 @@ compare() {
   echo "$1: a packet takes $with ns with resend, and $without ns without"
   exit 1
 }
+
+# Prints a flood that's shared among some receivers, given their number and one more line for each.
+flood() {
+  awk -v count="$1" -v setting="$2" 'BEGIN {
+    print "ticks 10_000_000"
+    for (i = 0; i < count; i++) {
+      print "receiver r" i "\ncost 40\nscript receive, compute 60, reply\nresend 500\n" setting
+      print "traffic every " 10 * count ".." 40 * count
+    }
+  }'
+}
+
+# It holds wherever the senders wait, and however their copies are dropped, heard or given up.
+for count in 1 10; do
+  for setting in '' 'drop oldest' helper 'queue 10_000' 'patience 10_000' 'patience 5_000_000'; do
+    name="$count receivers with ${setting:-resend alone}"
+    flood "$count" "$setting" > "$name"
+    compare "$name" 150_000_000
+  done
+done
 
 # Ten million senders end up waiting.
 cat > storm <<END
