@@ -30,7 +30,7 @@ pub type Machine {
       and @receivers[id].inbox.drop_rule == plan.drop_rule
       and @receivers[id].inbox.cost == plan.cost
       and @receivers[id].has_helper == plan.has_helper
-      and @receivers[id].senders?.first_gap == plan.resend
+      and @receivers[id].senders?.resends.first_gap == plan.resend
       and @receivers[id].senders?.patience == plan.patience
   }
   claim every method { identical(@scenario, old @scenario) }

@@ -1,17 +1,16 @@
 // The senders of one receiver's requests: when they resend, when they give up, and how long they
 // wait. A request that's over is kept only in the totals.
 import sorted { SortedMap }
+import ./resends { Resends }
 import ./scenario { Positive, Ticks }
 import ./task { rounded_mean }
-import ./timers { Timers }
 
 pub type Senders {
-  pub readonly first_gap: Positive?,  // The scenario's `resend`.
   pub readonly patience: Positive?,
   // When each request that's still waiting was first sent, by its number. All have the same
   // patience, so the first is the next to give up.
   sent_at: SortedMap<Int, Ticks> = SortedMap.new(),
-  pub readonly resends: Timers = Timers(),  // When each request's next copy is due, if it has one.
+  pub readonly resends: Resends,
   pub readonly requests: Int = 0,
   pub readonly resent: Int = 0,
   pub readonly answered: Int = 0,
@@ -38,7 +37,7 @@ pub type Senders {
 pub spec fn Senders.is_waiting(self, request: Int) -> Bool { @sent_at.has(request) }
 
 pub fn Senders.new(resend: Positive?, patience: Positive?) -> Senders {
-  Senders { first_gap: resend, patience }
+  Senders { patience, resends: Resends(resend, patience) }
 }
 
 pub fn Senders.waiting(self) -> Int {
@@ -55,16 +54,9 @@ pub fn Senders.next_time(self) -> Int? {
   min(resend, @next_give_up() else resend)
 }
 
-pub fn Senders.next_resend(self) -> Int? { @resends.first()?.time }
+pub fn Senders.next_resend(self) -> Int? { @resends.next_time }
 
-fn Senders.next_give_up(self) -> Int? { (try @sent_at.first()).value + try @patience }
-
-// Returns when the next copy is due after one that's sent at `time`, or none if its sender would
-// have given up by then. Each gap is the first one plus all those before it, so the gaps double.
-fn Senders.copy_after(self, time: Int, sent_at: Ticks) -> Int? {
-  due = time + (time - sent_at) + try @first_gap
-  if @patience is some(patience) and due >= sent_at + patience { none } else { due }
-}
+fn Senders.next_give_up(self) -> Int? { (try @patience) + (try @sent_at.first()).value }
 
 // Sends the first copy of a new request, and returns the request's number.
 pub fn Senders.send(edit self, time: Ticks) -> Int {
@@ -74,7 +66,7 @@ pub fn Senders.send(edit self, time: Ticks) -> Int {
   request = @requests
   @requests += 1
   _ = @sent_at.put(request, time)
-  @resends.set(request, @copy_after(time, sent_at: time))
+  @resends.add(request, sent_at: time)
   request
 }
 
@@ -83,17 +75,14 @@ pub fn Senders.resend(edit self) -> Int {
   claim (old @resends.times).get(result) == old @resends.next_time and (old self).is_waiting(result)
   claim @resent == old @resent + 1 and @has_same_resends(old self, but_for: result)
 
-  timer = @resends.first() else panic("a copy is due")
-  sent_at = @sent_at.get(timer.key) else panic("only a sender that's waiting resends")
   @resent += 1
-  @resends.set(timer.key, @copy_after(timer.time, sent_at))
-  timer.key
+  @resends.send_next()
 }
 
 pub fn Senders.acknowledge(edit self, request: Int) {
   claim not @resends.times.has(request) and @has_same_resends(old self, but_for: request)
 
-  @resends.set(request, none)
+  @resends.cancel(request)
 }
 
 // Takes a reply that ended at this time.
