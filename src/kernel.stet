@@ -18,7 +18,7 @@ type Kernel {
   traffic: Traffic,
   run_queue: RunQueue,
   alarms: Alarms = Alarms(),
-  sender_timers: Timers = Timers(),  // When each receiver's senders next act.
+  sender_timers: Timers,  // When each receiver's senders next act.
 }
 
 // What holds between one event and the next.
@@ -103,6 +103,7 @@ fn Kernel.new(scenario: Scenario, policy: Policy) -> Kernel {
     machine: Machine(scenario, policy),
     traffic: Traffic(scenario),
     run_queue: RunQueue(scenario.receivers.map(plan => plan.priority), scenario.slice),
+    sender_timers: Timers(scenario.receivers.size),
   }
 
   for id in 0..scenario.receivers.size {

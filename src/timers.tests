@@ -1,8 +1,9 @@
 test "each key's latest timer is due once, by time and then by key" (changes: List<(u8, u8?)>) {
-  var timers = Timers(), latest = Map<Int, Int?>()
+  count = each(1..=8)
+  var timers = Timers(count), latest = Map<Int, Int?>()
   for (number, delay) in changes {
     // Small numbers make ties and moves common.
-    key = Int(number) % 8
+    key = Int(number) % count
     time = delay.map(ticks => Int(ticks) % 4)
     timers.set(key, time)
     latest[key] = time
@@ -16,5 +17,5 @@ test "each key's latest timer is due once, by time and then by key" (changes: Li
   }
 
   expect due == latest.filter_map((key, time) => (try time, key)).sorted()
-  expect timers.by_key.is_empty() and timers.next_time == Int.max_value()
+  expect timers.nodes.all(node => node is none) and timers.next_time == Int.max_value()
 }
