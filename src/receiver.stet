@@ -53,7 +53,7 @@ pub spec fn Receiver.requests(self) -> Int { @inbox.arrived - (@senders?.resent 
 
 // Whether a resent copy is due before this time.
 pub spec fn Receiver.gets_copy_before(self, time: Int) -> Bool {
-  @senders is some(senders) and senders.resends.next_time is some(due) and due < time
+  @senders is some(senders) and senders.resends.next_time() is some(due) and due < time
 }
 
 // Returns the ticks that served this receiver, whoever was charged for them.

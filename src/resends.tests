@@ -13,11 +13,11 @@ test "copies go out at N, 3N, 7N and so on, oldest first, until they're canceled
       if patience is some(limit) and age >= limit { continue }
       if age != gap * (2.pow(sender.resent + 1) - 1) { continue }
       sender.resent += 1
-      expect resends.next_time == now
+      expect resends.next_time() == now
       expect resends.send_next() == sender.request
     }
 
-    expect resends.next_time is none or (resends.next_time is some(time) and time > now)
+    expect resends.next_time() is none or (resends.next_time() is some(time) and time > now)
     while rng.chance(0.5) {
       resends.add(requests, sent_at: now)
       waiting.push(Waiting { request: requests, sent_at: now })
@@ -35,13 +35,13 @@ test "copies go out at N, 3N, 7N and so on, oldest first, until they're canceled
   }
 
   for sender in waiting { resends.cancel(sender.request) }
-  expect resends.next_time is none and resends.rounds.is_empty()
+  expect resends.next_time() is none and resends.rounds.is_empty()
 }
 
 test "a request leaves the roster with its last copy" {
   var resends = Resends(first_gap: 10, patience: 31)
   for request in 0..100 { resends.add(request, sent_at: request) }
   for _ in 0..200 { _ = resends.send_next() }
-  expect resends.next_time is none and resends.rounds.is_empty()
+  expect resends.next_time() is none and resends.rounds.is_empty()
   expect resends.roster.after(Entry { request: -1, sent_at: 0, place: 0 }) is none
 }

@@ -28,6 +28,10 @@ pub type Senders {
   claim every method {
     every request in 0..old @requests { (old self).is_waiting(request) or not @is_waiting(request) }
   }
+  claim @resends.patience == @patience
+  claim every request, _ in @resends.times {
+    @resends.roster.sent_at.get(request) == @sent_at.get(request)
+  }
   // A copy is due only from a sender that's still waiting, and before its patience runs out.
   claim every request, due in @resends.times {
     @sent_at.get(request) is some(sent_at)
@@ -54,7 +58,7 @@ pub fn Senders.next_time(self) -> Int? {
   min(resend, @next_give_up() else resend)
 }
 
-pub fn Senders.next_resend(self) -> Int? { @resends.next_time }
+pub fn Senders.next_resend(self) -> Int? { @resends.next_time() }
 
 fn Senders.next_give_up(self) -> Int? { (try @patience) + (try @sent_at.first()).value }
 
@@ -72,7 +76,8 @@ pub fn Senders.send(edit self, time: Ticks) -> Int {
 
 // Sends the copy that's due first, which is the oldest request's in a tie. Returns that request.
 pub fn Senders.resend(edit self) -> Int {
-  claim (old @resends.times).get(result) == old @resends.next_time and (old self).is_waiting(result)
+  claim (old @resends.times).get(result) == (old self).next_resend()
+    and (old self).is_waiting(result)
   claim @resent == old @resent + 1 and @has_same_resends(old self, but_for: result)
 
   @resent += 1

@@ -101,5 +101,5 @@ test "requests that are over leave nothing behind, even after one that waits for
   expect senders.counts() == [200, 0, 1, 0]
   var resends = copy senders.resends
   resends.cancel(1)
-  expect resends.next_time is none
+  expect resends.next_time() is none
 }
