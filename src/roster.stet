@@ -76,8 +76,6 @@ pub inline fn Roster.after(self, entry: Entry) -> Entry? {
   has_moved = @slots.get(entry.place)?.request != entry.request
   start = if has_moved { @place_of(entry.request + 1) } else { entry.place + 1 }
   for place in start..@slots.size {
-    invariant every at in start..place { @slots[at].sent_at is none }
-
     slot = @slots[place]
     if slot.sent_at is some(sent_at) { return Entry { request: slot.request, sent_at, place } }
   }

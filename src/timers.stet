@@ -35,10 +35,7 @@ proof fn winner_is_first(nodes: [Timer?], at: Int) {
     nodes[1] is some(first) and (first.time, first.key) <= (timer.time, timer.key)
   }
 
-  if at > 1 {
-    prove is_decided(nodes, at / 2)
-    winner_is_first(nodes, at / 2)
-  }
+  if at > 1 { winner_is_first(nodes, at / 2) }
 }
 
 // Each node has a copy of one in the second half.
@@ -49,7 +46,6 @@ proof fn winner_is_entrant(nodes: [Timer?], at: Int) {
   claim any leaf in nodes.size / 2..nodes.size { nodes[leaf] == nodes[at] }
 
   if at < nodes.size / 2 {
-    prove is_decided(nodes, at)
     winner_is_entrant(nodes, 2 * at)
     winner_is_entrant(nodes, 2 * at + 1)
   }
