@@ -3,6 +3,8 @@ import ./scenario {
   DropRule, Flow, Positive, ReceiverPlan, Scenario, Script, Step, Ticks, max_number,
 }
 
+const line_endings = ascii_set("\r\n")
+
 pub data Error { line: Int?, message: Text }
 
 pub Error is Shown {
@@ -23,14 +25,16 @@ type Parser {
 pub fn parse(text: Str) -> Scenario fails Error {
   var parser = Parser {}, line_number = 0
 
-  // `lines` splits at LF and CR LF, so each CR that it leaves is a lone one.
-  for part in text.trim_prefix("\u{feff}").lines() {
-    for line in part.split('\r') {
-      line_number += 1
-      parser.read_line(line.cut('#').0.trim()) catch mistake {
-        fail Error { line: line_number, message: mistake.message }
-      }
+  // A tool that adds a byte order mark may do so to a file that already has one.
+  var rest = text.trim_prefix("\u{feff}").trim_prefix("\u{feff}")
+  while not rest.is_empty() {
+    line_number += 1
+    end = rest.find_in(line_endings) else rest.size
+    parser.read_line(rest[..end].cut('#').0.trim()) catch mistake {
+      fail Error { line: line_number, message: mistake.message }
     }
+
+    rest = rest[end..].trim_prefix("\r").trim_prefix("\n")
   }
 
   if parser.names.is_empty() {
