@@ -89,7 +89,7 @@ pub fn Inbox.work_left(self) -> Int { @cost - @progress }
 
 // Queues an arrival or drops it, and returns whether it was queued. The eager kernel's raw packets
 // wait in a backlog that all receivers share, so it's that backlog which has to have room.
-pub fn Inbox.admit(edit self, packet: Packet, is_backlog_full: Bool = false) -> Bool {
+pub inline fn Inbox.admit(edit self, packet: Packet, is_backlog_full: Bool = false) -> Bool {
   // Nobody sends a copy after being acknowledged.
   proved require not @acknowledged.has(packet.request)
 

@@ -182,7 +182,7 @@ pub inline fn Receiver.perform(edit self, work: Work, now: Ticks, limit: Positiv
 }
 
 // Works on its oldest raw packet for at most `limit` ticks, and returns how many it used.
-pub fn Receiver.process(edit self, now: Ticks, limit: Positive) -> Ticks {
+pub inline fn Receiver.process(edit self, now: Ticks, limit: Positive) -> Ticks {
   ticks = min(@inbox.work_left(), limit)
   kept = @inbox.process(now, ticks)
   if edit @senders is some(senders) and kept is some(packet) { senders.acknowledge(packet.request) }
