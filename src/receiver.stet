@@ -185,6 +185,13 @@ pub inline fn Receiver.perform(edit self, work: Work, now: Ticks, limit: Positiv
 pub inline fn Receiver.process(edit self, now: Ticks, limit: Positive) -> Ticks {
   ticks = min(@inbox.work_left(), limit)
   kept = @inbox.process(now, ticks)
+
+  // Without this step, the proof needs the long search.
+  prove every request: Int {
+    kept?.request == request
+      or @inbox.acknowledged.has(request) == (old @inbox.acknowledged).has(request)
+  }
+
   if edit @senders is some(senders) and kept is some(packet) { senders.acknowledge(packet.request) }
   ticks
 }

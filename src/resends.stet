@@ -31,45 +31,12 @@ pub type Resends {
     @roster.sent_at.get(request) is some(sent_at)
       and if @patience is some(patience) { due < sent_at + patience }
   }
+  // The rounds divide up the roster, and each request is due at its own round's age.
   claim are_in_order(@rounds) and every round in @rounds { @roster.has(round.oldest) }
   claim every request, sent_at in @roster.sent_at {
     @times.get(request) is some(due) and has_age(@rounds, request, due - sent_at)
   }
   claim is_next(@next, @rounds)
-
-spec fn are_in_order(rounds: [Round]) -> Bool {
-  every later in 0..rounds.size {
-    every at in 0..later { rounds[at].oldest.request < rounds[later].oldest.request }
-  }
-}
-
-// Whether this request is in a round, and that round has this age.
-spec fn has_age(rounds: [Round], request: Int, age: Int) -> Bool {
-  rounds.size > 0 and rounds[0].oldest.request <= request and every at in 0..rounds.size {
-    if is_in_round(rounds, at, request) { rounds[at].age == age }
-  }
-}
-
-spec fn is_in_round(rounds: [Round], at: Int, request: Int) -> Bool {
-  0 <= at < rounds.size
-    and rounds[at].oldest.request <= request
-    and (at + 1 == rounds.size or request < rounds[at + 1].oldest.request)
-}
-
-spec fn is_next(found: Next?, rounds: [Round]) -> Bool {
-  next = found else return rounds.size == 0
-  next.round < rounds.size and next.time == rounds[next.round].due() and every at, round in rounds {
-    if at < next.round { next.time < round.due() } else { next.time <= round.due() }
-  }
-}
-
-proof fn is_in_a_round(rounds: [Round], from: Int, request: Int) {
-  require 0 <= from < rounds.size and rounds[from].oldest.request <= request
-  decreases rounds.size - from
-  claim any at in from..rounds.size { is_in_round(rounds, at, request) }
-
-  if not is_in_round(rounds, from, request) { is_in_a_round(rounds, from + 1, request) }
-}
 
 pub fn Resends.new(first_gap: Positive?, patience: Positive?) -> Resends {
   claim every request: Int { not result.roster.sent_at.has(request) }
@@ -169,6 +136,8 @@ inline fn pass_oldest(edit rounds: List<Round>, at: Size, roster: Roster) {
   proved require every round in rounds { roster.has(round.oldest) }
   spec passed = (old rounds)[at].oldest.request
   claim are_in_order(rounds) and every round in rounds { roster.has(round.oldest) }
+
+  // The rounds from `at` on now have all the requests after that one, and no others.
   claim at <= rounds.size and every other, round in rounds {
     if other < at { round.oldest.request < passed } else { round.oldest.request > passed }
   }
@@ -177,6 +146,7 @@ inline fn pass_oldest(edit rounds: List<Round>, at: Size, roster: Roster) {
     request <= passed or (at < rounds.size and rounds[at].oldest.request <= request)
   }
 
+  // No other request changes its age.
   claim every request, _ in roster.sent_at {
     every age: Int {
       if request != passed and has_age(old rounds, request, age) { has_age(rounds, request, age) }
@@ -196,6 +166,8 @@ inline fn join_or_start(edit rounds: List<Round>, at: Size, round: Round, roster
   spec joined = round.oldest.request
   proved require at <= rounds.size and are_in_order(rounds) and roster.has(round.oldest)
   proved require every each in rounds { roster.has(each.oldest) }
+
+  // It belongs just before the round at `at`.
   proved require every other, each in rounds {
     if other < at { each.oldest.request < joined } else { each.oldest.request > joined }
   }
@@ -205,6 +177,8 @@ inline fn join_or_start(edit rounds: List<Round>, at: Size, round: Round, roster
   }
 
   claim are_in_order(rounds) and every each in rounds { roster.has(each.oldest) }
+
+  // It gets the round's age, and no other request's changes.
   claim has_age(rounds, joined, round.age)
   claim every request, _ in roster.sent_at {
     every age: Int {
@@ -227,4 +201,39 @@ pub spec fn Resends.has_same_times(self, before: Resends, but_for: Int) -> Bool 
   every request: Int {
     request == but_for or @times.get(request) == before.times.get(request)
   }
+}
+
+spec fn are_in_order(rounds: [Round]) -> Bool {
+  every later in 0..rounds.size {
+    every at in 0..later { rounds[at].oldest.request < rounds[later].oldest.request }
+  }
+}
+
+// Whether this request is in a round, and that round has this age.
+spec fn has_age(rounds: [Round], request: Int, age: Int) -> Bool {
+  rounds.size > 0 and rounds[0].oldest.request <= request and every at in 0..rounds.size {
+    if is_in_round(rounds, at, request) { rounds[at].age == age }
+  }
+}
+
+spec fn is_in_round(rounds: [Round], at: Int, request: Int) -> Bool {
+  0 <= at < rounds.size
+    and rounds[at].oldest.request <= request
+    and (at + 1 == rounds.size or request < rounds[at + 1].oldest.request)
+}
+
+// Whether this is the earliest of the rounds' copies, and the oldest round's in a tie.
+spec fn is_next(found: Next?, rounds: [Round]) -> Bool {
+  next = found else return rounds.size == 0
+  next.round < rounds.size and next.time == rounds[next.round].due() and every at, round in rounds {
+    if at < next.round { next.time < round.due() } else { next.time <= round.due() }
+  }
+}
+
+proof fn is_in_a_round(rounds: [Round], from: Int, request: Int) {
+  require 0 <= from < rounds.size and rounds[from].oldest.request <= request
+  decreases rounds.size - from
+  claim any at in from..rounds.size { is_in_round(rounds, at, request) }
+
+  if not is_in_round(rounds, from, request) { is_in_a_round(rounds, from + 1, request) }
 }

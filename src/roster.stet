@@ -33,6 +33,7 @@ pub fn Roster.new() -> Roster {
   Roster {}
 }
 
+// Adds the newest request.
 pub fn Roster.add(edit self, request: Int, sent_at: Ticks) -> Entry {
   require @slots.last() is none or @slots[@slots.size - 1].request < request
   require @latest <= sent_at
@@ -83,6 +84,7 @@ pub inline fn Roster.after(self, entry: Entry) -> Entry? {
   none
 }
 
+// Returns where this request's slot is, or would be.
 fn Roster.place_of(self, request: Int) -> Size {
   claim result <= @slots.size
   claim every at, slot in @slots { (at < result) == (slot.request < request) }

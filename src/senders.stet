@@ -28,6 +28,7 @@ pub type Senders {
   claim every method {
     every request in 0..old @requests { (old self).is_waiting(request) or not @is_waiting(request) }
   }
+  // The resends go by the same patience and first copies.
   claim @resends.patience == @patience
   claim every request, _ in @resends.times {
     @resends.roster.sent_at.get(request) == @sent_at.get(request)
@@ -65,7 +66,7 @@ fn Senders.next_give_up(self) -> Int? { (try @patience) + (try @sent_at.first())
 // Sends the first copy of a new request, and returns the request's number.
 pub fn Senders.send(edit self, time: Ticks) -> Int {
   claim result == old @requests and @requests == result + 1 and @sent_at.get(result) == time
-  claim @has_same_resends(old self, but_for: result)
+  claim @resends.has_same_times(old @resends, but_for: result)
 
   request = @requests
   @requests += 1
@@ -78,14 +79,14 @@ pub fn Senders.send(edit self, time: Ticks) -> Int {
 pub fn Senders.resend(edit self) -> Int {
   claim (old @resends.times).get(result) == (old self).next_resend()
     and (old self).is_waiting(result)
-  claim @resent == old @resent + 1 and @has_same_resends(old self, but_for: result)
+  claim @resent == old @resent + 1 and @resends.has_same_times(old @resends, but_for: result)
 
   @resent += 1
   @resends.send_next()
 }
 
 pub fn Senders.acknowledge(edit self, request: Int) {
-  claim not @resends.times.has(request) and @has_same_resends(old self, but_for: request)
+  claim not @resends.times.has(request) and @resends.has_same_times(old @resends, but_for: request)
 
   @resends.cancel(request)
 }
@@ -138,12 +139,5 @@ pub fn Senders.worst_wait(self, end: Ticks) -> Int? {
     max(@longest_wait, end - oldest.value)
   } else {
     @longest_wait
-  }
-}
-
-// Whether every other request's next copy is due just when it was.
-pub spec fn Senders.has_same_resends(self, before: Senders, but_for: Int) -> Bool {
-  every request: Int {
-    request == but_for or @resends.times.get(request) == before.resends.times.get(request)
   }
 }

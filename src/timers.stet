@@ -23,34 +23,6 @@ pub type Timers {
 
 fn Timers.count(self) -> Int { @nodes.size / 2 }
 
-spec fn is_decided(nodes: [Timer?], at: Int) -> Bool {
-  0 < at and 2 * at + 1 < nodes.size and nodes[at] == earlier(nodes[2 * at], nodes[2 * at + 1])
-}
-
-// Nothing comes before the winner of the final.
-proof fn winner_is_first(nodes: [Timer?], at: Int) {
-  require 1 <= at < nodes.size and nodes.size % 2 == 0
-  require every each in 1..nodes.size / 2 { is_decided(nodes, each) }
-  claim if nodes[at] is some(timer) {
-    nodes[1] is some(first) and (first.time, first.key) <= (timer.time, timer.key)
-  }
-
-  if at > 1 { winner_is_first(nodes, at / 2) }
-}
-
-// Each node has a copy of one in the second half.
-proof fn winner_is_entrant(nodes: [Timer?], at: Int) {
-  require 1 <= at < nodes.size and nodes.size % 2 == 0
-  require every each in 1..nodes.size / 2 { is_decided(nodes, each) }
-  decreases nodes.size - at
-  claim any leaf in nodes.size / 2..nodes.size { nodes[leaf] == nodes[at] }
-
-  if at < nodes.size / 2 {
-    winner_is_entrant(nodes, 2 * at)
-    winner_is_entrant(nodes, 2 * at + 1)
-  }
-}
-
 // The keys go from 0 up to `count`.
 pub fn Timers.new(count: Size) -> Timers {
   claim every key: Int { not result.times.has(key) }
@@ -94,6 +66,8 @@ pub inline fn Timers.set(edit self, key: Size, time: Int?) {
   var at = @count() + key, winner = time.map(due => Timer { time: due, key })
   @times =
     proof_only(if time is some(due) { @times.with_entry(key, due) } else { @times.without(key) })
+
+  // Replay its matches, as far up as they have a new winner.
   spec leaf = at
   spec entrant = winner
   while @nodes[at] != winner {
@@ -129,4 +103,33 @@ fn earlier(left: Timer?, right: Timer?) -> Timer? {
   a = left else return right
   b = right else return left
   if (a.time, a.key) <= (b.time, b.key) { left } else { right }
+}
+
+// Whether this node has the winner of the two below it.
+spec fn is_decided(nodes: [Timer?], at: Int) -> Bool {
+  0 < at and 2 * at + 1 < nodes.size and nodes[at] == earlier(nodes[2 * at], nodes[2 * at + 1])
+}
+
+// Nothing comes before the winner of the final.
+proof fn winner_is_first(nodes: [Timer?], at: Int) {
+  require 1 <= at < nodes.size and nodes.size % 2 == 0
+  require every each in 1..nodes.size / 2 { is_decided(nodes, each) }
+  claim if nodes[at] is some(timer) {
+    nodes[1] is some(first) and (first.time, first.key) <= (timer.time, timer.key)
+  }
+
+  if at > 1 { winner_is_first(nodes, at / 2) }
+}
+
+// Each node has a copy of one in the second half.
+proof fn winner_is_entrant(nodes: [Timer?], at: Int) {
+  require 1 <= at < nodes.size and nodes.size % 2 == 0
+  require every each in 1..nodes.size / 2 { is_decided(nodes, each) }
+  decreases nodes.size - at
+  claim any leaf in nodes.size / 2..nodes.size { nodes[leaf] == nodes[at] }
+
+  if at < nodes.size / 2 {
+    winner_is_entrant(nodes, 2 * at)
+    winner_is_entrant(nodes, 2 * at + 1)
+  }
 }
