@@ -691,3 +691,128 @@ test "each line ending counts once in a message's line number" with scenarios {
       == CommandResult { exit_code: 1, stderr: "receivers: {message}\n" }
   })
 }
+
+test "a flood's senders resend by the hundred thousand" with scenarios {
+  scenario = """
+    ticks 2_500_000
+    receiver readers
+      cost 40
+      script receive, compute 60, reply
+      traffic every 25
+      resend 500
+    """
+
+  expected = """
+    REQUESTS  kernel  completed  mean delay  worst delay  oldest waiting  in time
+    readers   lazy       13,588       3,045        3,466           3,300        -
+              eager           0           -            -       2,500,000        -
+
+    PACKETS  kernel    arrived  delivered    dropped  queued  processing  wasted
+    readers  lazy    1,113,988     13,588  1,100,384      15           1       0
+             eager   1,136,248          0  1,136,168      79           1  34,077
+
+    TICKS    kernel       sort    process  help   script       used    charged
+    readers  lazy    1,113,988    543,556     0  842,456  2,500,000  2,500,000
+             eager   1,136,248  1,363,752     0        0  2,500,000          0
+    (idle)   lazy            -          -     -        -          0          0
+             eager           -          -     -        -          0  2,500,000
+
+    SENDERS  kernel  requests     resent  answered  gave up  waiting  mean wait  worst wait  stale
+    readers  lazy     100,000  1,013,988    13,583        0   86,417  1,071,272   2,499,450      5
+             eager    100,000  1,036,248         0        0  100,000  1,250,013   2,500,000      0
+
+    """
+
+  expect_report(scenario, expected)
+}
+
+test "resent copies of different ages tie, and are acknowledged out of order" with scenarios {
+  scenario = """
+    ticks 120
+    sort 0
+    backlog 2
+    receiver readers
+      queue 1
+      cost 3
+      resend 4
+      script sleep 26, receive, reply
+      traffic at 0 1 17 25 29
+    """
+
+  expected = """
+    REQUESTS  kernel  completed  mean delay  worst delay  oldest waiting  in time
+    readers   lazy            3          31           32               -        -
+              eager           3          38           45               -        -
+
+    PACKETS  kernel  arrived  delivered  dropped  queued  processing  wasted
+    readers  lazy         23          3       20       0           0       0
+             eager        20          3       17       0           0      15
+
+    TICKS    kernel  sort  process  help  script  used  charged
+    readers  lazy       0        9     0       6    15       15
+             eager      0       54     0       6    60       24
+    (idle)   lazy       -        -     -       -   105      105
+             eager      -        -     -       -    60       96
+
+    SENDERS  kernel  requests  resent  answered  gave up  waiting  mean wait  worst wait  stale
+    readers  lazy           5      18         3        0        2         71         103      0
+             eager          5      15         3        0        2         77          95      0
+
+    """
+
+  expect_report(scenario, expected)
+}
+
+test "two receivers' copies tie, are pushed out and are given up" with scenarios {
+  scenario = """
+    ticks 400
+    backlog 3
+    receiver readers
+      queue 2
+      cost 4
+      drop oldest
+      resend 3
+      script receive, compute 9, reply
+      traffic every 6 until 150
+    receiver editors
+      priority 1
+      queue 1
+      cost 2
+      helper
+      resend 6
+      patience 50
+      script receive, sleep 20, reply
+      traffic every 12 until 150
+    """
+
+  expected = """
+    REQUESTS  kernel  completed  mean delay  worst delay  oldest waiting  in time
+    readers   lazy            9          48          214              13        -
+              eager           3         254          351              13        -
+    editors   lazy            3         135          189               -        -
+              eager           1         315          315               -        -
+
+    PACKETS  kernel  arrived  delivered  dropped  queued  processing  wasted
+    readers  lazy        174         10      162       2           0       0
+             eager       173          4      167       2           0      24
+    editors  lazy         44          3       41       0           0       0
+             eager        50          1       49       0           0       0
+
+    TICKS    kernel  sort  process  help  script  used  charged
+    readers  lazy     174       40     0     105   319      319
+             eager    173      116     0      35   324       71
+    editors  lazy      44        2     4       6    56       56
+             eager     50        2     0       2    54       12
+    (idle)   lazy       -        -     -       -    25       25
+             eager      -        -     -       -    22      317
+
+    SENDERS  kernel  requests  resent  answered  gave up  waiting  mean wait  worst wait  stale
+    readers  lazy          25     149         9        0       16        290         394      0
+             eager         25     148         2        0       23        324         394      1
+    editors  lazy          13      31         1       12        0         48          50      2
+             eager         13      37         0       13        0         50          50      1
+
+    """
+
+  expect_report(scenario, expected)
+}
