@@ -30,6 +30,8 @@ A packet is any copy of a request, whether it's the first or a resent one. Rules
 15. A scenario reads the same with any of the three line endings.
 16. My requests come at the same times, whichever other receivers the scenario has, and in whatever
     order.
+17. A packet with `resend` takes no more than a few times as long as one without, however many
+    senders are waiting.
 
 ## Other rules
 - Within a tick, sleeps end first, then packets arrive, and then the CPU works. Ties go by the order

@@ -160,11 +160,14 @@ order of their receivers.
 - A flood that outruns sorting stalls both kernels, since sorting runs at interrupt time. With
   `sort 2`, a packet on each of 2,000 ticks keeps even the top priority waiting for 4,000.
 - A run's time goes by its events (packets, steps, senders giving up, and turns that an equal is
-  waiting for) and not its ticks. A flood of 35 million packets takes a few seconds. With `resend`
-  or `patience`, each packet takes up to about ten times as long. Nothing limits the number of
-  events, so a run of 10^18 ticks that's busy throughout won't end in practice.
-- With either setting, a request takes up to about 60 bytes in each kernel until it's answered or
-  given up. With `resend` alone nobody gives up, so a flood's unanswered requests add up.
+  waiting for) and not its ticks. A flood of 35 million packets takes about 2 seconds. Nothing limits
+  the number of events, so a run of 10^18 ticks that's busy throughout won't end in practice.
+- With `resend` or `patience`, each packet takes up to about three times as long, even with millions
+  of senders waiting. A storm of 10 million requests, which `resend 500` turns into 179 million
+  packets in each kernel, took 9 seconds and 660 MB. As many packets without `resend` took 8.
+- With either setting, a request takes about 35 bytes in each kernel, and at times up to about 60,
+  until it's answered or given up. With `resend` alone nobody gives up, so a flood's unanswered
+  requests add up.
 
 ## What's proved
 For every run that finishes, in both kernels:
@@ -230,7 +233,10 @@ from. These rules also rest on four things that aren't proved:
   from under its heading and compared with the model's, on 200 scenarios with and without senders.
   The reports above are checked too.
 - That a run finishes, that its clock stops only when something happens, and that requests that are
-  over leave nothing behind. Time and memory were measured by hand.
+  over don't pile up.
+- That a packet with `resend` takes at most four times as long as one without, in that storm and in
+  12 smaller floods. The seconds and bytes above were measured by hand.
 
 Indexes and arithmetic that aren't proved safe are checked at run time, and so are a few things that
-the kernel takes for granted, such as that a receiver in the run queue has work.
+the kernel takes for granted, such as that a receiver in the run queue has work, and that its
+requests are sent in the order of their times.
