@@ -5,11 +5,12 @@
 // that, a run with no senders is about a quarter slower.
 import ./alarms { Alarms }
 import ./machine { Machine }
+import ./receiver { Arrival }
 import ./run_queue { RunQueue }
 import ./scenario { Policy, Positive, Scenario, Ticks }
-import ./sent { packets_sent }
+import ./sent { requests_sent }
 import ./timers { Timers }
-import ./traffic { Arrival, Traffic }
+import ./traffic { Traffic }
 
 type Kernel {
   end: Ticks,
@@ -26,20 +27,20 @@ spec fn Kernel.is_consistent(self) -> Bool {
   @end == @machine.scenario.ticks == @traffic.end
     and @sort_cost == @machine.scenario.sort_cost
     and (every id: Size {
-      every time: Int { @has_every_packet(id, time) }
+      every time: Int { @has_every_request(id, time) }
     })
     and @has_all_work_queued()
     and (every id: Size { @has_right_alarm(id) })
     and every id: Int { @has_right_sender_timer(id) }
 }
 
-// Each packet of the scenario has reached its inbox or is still to come. Those that have reached it
-// are the earliest, and were due by now. So of the packets that are sent before `time`, none is
+// Each request of the scenario has reached its inbox or is still to come. Those that have reached
+// it are the earliest, and were due by now. So of the requests that are sent before `time`, none is
 // missing, and none is extra if `time` is after the latest arrival.
-spec fn Kernel.has_every_packet(self, id: Size, time: Int) -> Bool {
-  receiver = @machine.receivers.get(id) else return @traffic.packets_left(id, time) == 0
-  sent = packets_sent(@machine.scenario, id, time)
-  known = receiver.requests() + @traffic.packets_left(id, time)
+spec fn Kernel.has_every_request(self, id: Size, time: Int) -> Bool {
+  receiver = @machine.receivers.get(id) else return @traffic.requests_left(id, time) == 0
+  sent = requests_sent(@machine.scenario, id, time)
+  known = receiver.requests() + @traffic.requests_left(id, time)
   if time > min(@machine.now, @traffic.next_time()) or time >= @end {
     sent == known
   } else {
@@ -76,7 +77,7 @@ pub fn run(scenario: Scenario, policy: Policy) -> Machine {
 
   // Whichever the kernel, each receiver has had just as many requests as the scenario sent to it.
   claim every id, receiver in result.receivers {
-    receiver.requests() == packets_sent(scenario, id, before: scenario.ticks)
+    receiver.requests() == requests_sent(scenario, id, before: scenario.ticks)
   }
 
   var kernel = Kernel(scenario, policy)
@@ -136,8 +137,10 @@ inline fn Kernel.advance(edit self) -> Bool {
 
   next_alarm = @alarms.next_time() else @end
   next_timer = @sender_timers.next_time
-  next_packet = @traffic.next_time()
-  next_event = min(min(next_alarm, next_timer), min(next_packet, @end))  // The end is an event too.
+  next_request = @traffic.next_time()
+
+  // The end is an event too.
+  next_event = min(min(next_alarm, next_timer), min(next_request, @end))
   if next_event > @machine.now {
     @use_cpu(limit: next_event - @machine.now)
   } else if next_event == @end {
@@ -149,7 +152,7 @@ inline fn Kernel.advance(edit self) -> Bool {
       and not @traffic.is_ahead_of(timer.time, timer.key) {
     @run_sender(timer.key, timer.time)
   } else {
-    @interrupt()
+    @take_request()
   }
 
   true
@@ -180,21 +183,23 @@ inline fn Kernel.run_sender(edit self, id: Size, time: Ticks) {
   }
 }
 
-inline fn Kernel.interrupt(edit self) {
+// The scenario's next request is sent, and its first copy arrives.
+inline fn Kernel.take_request(edit self) {
   proved require @is_consistent() and @traffic.next_time() <= @machine.now
   claim @is_consistent()
   claim if old @machine.now <= @end { @machine.now <= @end }
 
   spec earlier = self
-  arrival = @traffic.next() else panic("an arrival is due")
+  request = @traffic.next() else panic("a request is due")
 
-  // The packet was still to come, so its inbox has had fewer than the scenario has sent by then.
-  prove earlier.has_every_packet(arrival.receiver, arrival.time + 1)
-  prove @traffic.packets_left(arrival.receiver, arrival.time + 1) >= 0
+  // The request was still to come, so its inbox has had fewer than the scenario has sent by then.
+  prove earlier.has_every_request(request.receiver, request.time + 1)
+  prove @traffic.requests_left(request.receiver, request.time + 1) >= 0
 
-  @sort(arrival)
+  @sort(Arrival { time: request.time, receiver: request.receiver, is_resent: false })
 }
 
+// Every packet interrupts the CPU to be sorted, whether it's a first copy or a resent one.
 inline fn Kernel.sort(edit self, arrival: Arrival) {
   proved require @machine.is_next_packet(arrival)
   proved require every id: Int { @has_right_sender_timer(id) }

@@ -76,7 +76,7 @@ test "drop oldest keeps what a helper has processed, so a flood doesn't keep the
   }
 
   receiver = run(Scenario { ticks: 1000, sort_cost: 0, receivers: [web] }, :lazy).receivers[0]
-  expect receiver.helper_ticks == 16 * 10 and receiver.longest_wait(1000) == 1000
+  expect receiver.helper_ticks == 16 * 10 and receiver.oldest_waiting(1000) == 1000
 }
 
 test "the eager kernel ignores drop oldest" {
@@ -175,7 +175,7 @@ fn totals(machine: Machine) -> List<model.Totals> {
     completed: receiver.task.completed,
     mean_delay: receiver.task.mean_delay(),
     worst_delay: receiver.task.worst_delay(),
-    longest_wait: receiver.longest_wait(machine.now),
+    oldest_waiting: receiver.oldest_waiting(machine.now),
     sorting_ticks: receiver.sorting_ticks,
     processing_ticks: receiver.inbox.processing_ticks,
     helper_ticks: receiver.helper_ticks,

@@ -1,10 +1,9 @@
 // The clock and the accounts. Time passes only through this module's methods, and each of them says
 // whom its ticks served and who pays for them. The kernel decides who runs, and has to prove here
 // that the scenario allows it.
-import ./receiver { Receiver, Work }
+import ./receiver { Arrival, Receiver, Work }
 import ./scenario { Policy, Positive, Scenario, Ticks }
-import ./sent { packets_sent }
-import ./traffic { Arrival }
+import ./sent { requests_sent }
 
 pub type Machine {
   pub readonly scenario: ProofOnly<Scenario>,
@@ -105,7 +104,7 @@ pub spec fn Machine.is_quiet_until(self, time: Int) -> Bool {
     not receiver.wakes_before(time)
       and not receiver.gets_copy_before(time)
       and every tick in @now..time {
-        receiver.requests() == packets_sent(@scenario, id, before: tick + 1)
+        receiver.requests() == requests_sent(@scenario, id, before: tick + 1)
       }
   }
 }
@@ -123,9 +122,9 @@ pub spec fn Machine.is_next_packet(self, arrival: Arrival) -> Bool {
   receiver = @receivers.get(arrival.receiver) else return false
   if arrival.time > @now { return false }
   if arrival.is_resent { return receiver.senders?.next_resend() == arrival.time }
-  packets_sent(@scenario, arrival.receiver, before: arrival.time)
+  requests_sent(@scenario, arrival.receiver, before: arrival.time)
     <= receiver.requests()
-    < packets_sent(@scenario, arrival.receiver, before: arrival.time + 1)
+    < requests_sent(@scenario, arrival.receiver, before: arrival.time + 1)
 }
 
 pub fn Machine.new(scenario: Scenario, policy: Policy) -> Machine {

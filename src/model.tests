@@ -16,7 +16,7 @@ pub data Totals {
   completed: Int = 0,
   mean_delay: Int? = none,
   worst_delay: Int? = none,
-  longest_wait: Int? = none,
+  oldest_waiting: Int? = none,
   sorting_ticks: Int = 0,
   processing_ticks: Int = 0,
   helper_ticks: Int = 0,
@@ -328,7 +328,7 @@ fn Process.summary(self, end: Int) -> Totals {
     completed: @delays.size,
     mean_delay: (F64(@delays.sum()) / F64(@delays.size)).round().to_int(),
     worst_delay: @delays.max(),
-    longest_wait: waits.max(),
+    oldest_waiting: waits.max(),
     senders: @sender_summary(end),
   }
 }

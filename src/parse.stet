@@ -129,7 +129,7 @@ fn step(text: Str) -> Step {
 fn flows(text: Str) -> List<Flow> {
   words = text.words().list()
   match words {
-    ["at", _, ..] => words[1..].map(word => single_packet(ticks(word)))
+    ["at", _, ..] => words[1..].map(word => single_request(ticks(word)))
     ["every", gaps] => [flow(gaps, 0, max_number)]
     ["every", gaps, "from", from] => [flow(gaps, ticks(from), max_number)]
     ["every", gaps, "until", until] => [flow(gaps, 0, ticks(until))]
@@ -138,8 +138,8 @@ fn flows(text: Str) -> List<Flow> {
   }
 }
 
-// The gap is so long that a second packet would come after any run has ended.
-fn single_packet(time: Ticks) -> Flow {
+// The gap is so long that a second request would come after any run has ended.
+fn single_request(time: Ticks) -> Flow {
   Flow { from: time, until: max_number, min_gap: max_number, max_gap: max_number }
 }
 

@@ -82,15 +82,15 @@ test "what isn't set has the default that README.md gives" {
 test "traffic can be listed, or bounded at either end" {
   scenario = parse("receiver a\ntraffic at 9 2 2\ntraffic every 1 from 5\ntraffic every 1 until 6")
   expect scenario.receivers[0].flows == [
-    single_packet(9),
-    single_packet(2),
-    single_packet(2),
+    single_request(9),
+    single_request(2),
+    single_request(2),
     Flow { from: 5, until: max_number, min_gap: 1, max_gap: 1 },
     Flow { from: 0, until: 6, min_gap: 1, max_gap: 1 },
   ]
 }
 
-test "a listed time sends one packet even in the longest run, and an empty period sends none" {
+test "a listed time sends one request even in the longest run, and an empty period sends none" {
   last = max_number - 1
   text = "ticks {max_number}\nreceiver a\ntraffic at {last} 0\ntraffic every 1 from 5 until 5"
   var traffic = Traffic(parse(text))

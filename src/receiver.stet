@@ -3,7 +3,9 @@ import ./inbox { Inbox, Packet }
 import ./scenario { Policy, Positive, ReceiverPlan, Ticks, max_number }
 import ./senders { Senders }
 import ./task { Task }
-import ./traffic { Arrival }
+
+// A packet at the door, which is either a new request's first copy or a resent one.
+pub data Arrival { time: Ticks, receiver: Size, is_resent: Bool }
 
 // What a receiver does with its turn on the CPU. `help` is processing that its helper does.
 pub type Work = process | help | receive | compute(Positive) | reply
@@ -22,11 +24,10 @@ pub type Receiver {
   // When its task last ran or woke, which is when a sleep that it's in began.
   active_until: ProofOnly<Int> = proof_only(0),
 }
-  // Each delivered packet is a request that the task has completed, or the one that it's working
-  // on.
-  claim @inbox.delivered == @task.completed + Int(@task.request is not none)
+  // Each delivered packet is one that the task has replied to, or the one that it's working on.
+  claim @inbox.delivered == @task.completed + Int(@task.packet is not none)
   claim @inbox.has_requests_below(@requests())
-  claim if @task.request is some(packet) { @inbox.acknowledged.has(packet.request) }
+  claim if @task.packet is some(packet) { @inbox.acknowledged.has(packet.request) }
   // Each arrival is a request or a resent copy, and each reply is an answer or is stale.
   claim if @senders is some(senders) {
     @inbox.arrived == senders.requests + senders.resent
@@ -88,9 +89,9 @@ pub spec fn Receiver.wake_time(self) -> Int {
   @active_until + if @task.step() is :sleep(length) { length } else { 0 }
 }
 
-// Returns how long its oldest unanswered request has waited, not counting those that were dropped.
-pub fn Receiver.longest_wait(self, now: Ticks) -> Int? {
-  now - try (@task.request?.arrived_at else @inbox.oldest())
+// Returns the age of its oldest packet that's neither replied to nor dropped.
+pub fn Receiver.oldest_waiting(self, now: Ticks) -> Int? {
+  now - try (@task.packet?.arrived_at else @inbox.oldest())
 }
 
 pub fn Receiver.charge(edit self, ticks: Ticks) { @charged += ticks }

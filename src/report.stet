@@ -35,14 +35,14 @@ pub fn compare(lazy: Machine, eager: Machine) -> Text {
   report
 }
 
-// The delays cover only completed requests, so without the longest wait, a kernel that had stopped
-// answering would look quick.
+// The delays cover only packets that had a reply, so without the oldest that's waiting, a kernel
+// that had stopped answering would look quick.
 fn request_figures(receiver: Receiver, end: Ticks) -> List<Int?> {
   [
     receiver.task.completed,
     receiver.task.mean_delay(),
     receiver.task.worst_delay(),
-    receiver.longest_wait(end),
+    receiver.oldest_waiting(end),
     receiver.inbox.deadline.map(_ => receiver.inbox.in_time),
   ]
 }

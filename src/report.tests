@@ -37,7 +37,7 @@ fn expected_figures(totals: model.Totals, has_deadline: Bool) -> List<Figure> {
     ("completed", totals.completed),
     ("mean delay", totals.mean_delay),
     ("worst delay", totals.worst_delay),
-    ("oldest waiting", totals.longest_wait),
+    ("oldest waiting", totals.oldest_waiting),
     ("in time", if has_deadline { totals.in_time } else { none }),
     ("arrived", totals.arrived),
     ("delivered", totals.delivered),

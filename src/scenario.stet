@@ -13,33 +13,33 @@ pub type Policy = lazy | eager
 // Which packet the lazy kernel drops when one arrives at a full queue.
 pub type DropRule = newest | oldest
 
-// A stream of packets. The first arrives at `from`, and none arrives at `until` or later. Each gap
+// A stream of requests. The first arrives at `from`, and none arrives at `until` or later. Each gap
 // between two of them is drawn evenly from `min_gap` to `max_gap`.
 pub data Flow { from: Ticks, until: Ticks, min_gap: Positive, max_gap: Positive }
   where min_gap <= max_gap
 
 pub type Step =
-  | receive  // Waits for a packet, and takes one tick to accept it as a request.
+  | receive  // Waits for a packet, and takes one tick to accept it.
   | compute(Positive)
   | sleep(Positive)  // Waits without the CPU, as for a disk.
-  | reply            // Takes one tick to complete the request.
+  | reply            // Takes one tick to reply to that packet.
 
 // A task repeats its script until the run ends.
-pub type Script = List<Step> where not it.is_empty() and answers_each_request(it)
+pub type Script = List<Step> where not it.is_empty() and replies_to_each_packet(it)
 
-// Whether receives and replies alternate, so that a task holds at most one request.
-pub fn answers_each_request(steps: [Step]) -> Bool {
-  var has_request = false
+// Whether receives and replies alternate, so that a task holds at most one packet.
+pub fn replies_to_each_packet(steps: [Step]) -> Bool {
+  var has_packet = false
   for step in steps {
     if step is :compute(_) | :sleep(_) { continue }
-    if has_request != (step is :reply) { return false }
-    has_request = not has_request
+    if has_packet != (step is :reply) { return false }
+    has_packet = not has_packet
   }
 
-  not has_request
+  not has_packet
 }
 
-// A task, and the packets that are sent to it.
+// A task, and the requests that are sent to it.
 pub data ReceiverPlan {
   name: Text,
   priority: Int = 0,        // A higher one runs first.

@@ -3,7 +3,7 @@
 import sorted { SortedMap }
 import ./resends { Resends }
 import ./scenario { Positive, Ticks }
-import ./task { rounded_mean }
+import ./mean { rounded_mean }
 
 pub type Senders {
   pub readonly patience: Positive?,
@@ -17,8 +17,8 @@ pub type Senders {
   pub readonly gave_up: Int = 0,
   pub readonly stale: Int = 0,
   // These two cover the requests that are over.
-  total_wait: i128 = 0,
-  longest_wait: Int = 0,
+  total_ended_wait: i128 = 0,
+  worst_ended_wait: Int = 0,
 }
   claim @sent_at.is_valid()
   claim every entry in @sent_at.entries() { entry.key < @requests }
@@ -121,14 +121,14 @@ pub fn Senders.give_up(edit self) {
 }
 
 fn Senders.record_wait(edit self, wait: Int) {
-  @total_wait += wait
-  @longest_wait = max(@longest_wait, wait)
+  @total_ended_wait += wait
+  @worst_ended_wait = max(@worst_ended_wait, wait)
 }
 
 // A wait runs from a request's first copy until it's answered, its sender gives up, or the run
 // ends. Both of these are none if there are no requests.
 pub fn Senders.mean_wait(self, end: Ticks) -> Int? {
-  var total = @total_wait
+  var total = @total_ended_wait
   for (_, sent_at) in @sent_at.pairs() { total += end - sent_at }
   rounded_mean(total, @requests)
 }
@@ -136,8 +136,8 @@ pub fn Senders.mean_wait(self, end: Ticks) -> Int? {
 pub fn Senders.worst_wait(self, end: Ticks) -> Int? {
   if @requests == 0 { return none }
   if @sent_at.first() is some(oldest) {
-    max(@longest_wait, end - oldest.value)
+    max(@worst_ended_wait, end - oldest.value)
   } else {
-    @longest_wait
+    @worst_ended_wait
   }
 }

@@ -1,13 +1,14 @@
-// A task's place in its script, and the requests that it has completed.
+// A task's place in its script, and the packets that it has replied to.
 import ./inbox { Packet }
 import ./scenario { Script, Step, Ticks }
+import ./mean { rounded_mean }
 
 pub type Task {
   script: Script,
   position: Size = 0,
   current: Step,  // The step at that position, which the kernel reads several times for each event.
   computed: Ticks = 0,  // The ticks done so far of a compute step.
-  pub readonly request: Packet? = none,  // The copy that it's working on.
+  pub readonly packet: Packet? = none,  // The one that it's working on.
   pub readonly completed: Int = 0,
   total_delay: i128 = 0,
   worst_delay: Ticks? = none,
@@ -25,9 +26,9 @@ pub fn Task.finish_step(edit self) {
 }
 
 pub fn Task.receive(edit self, packet: Packet) {
-  require @request is none
+  require @packet is none
 
-  @request = packet
+  @packet = packet
   @finish_step()
 }
 
@@ -45,7 +46,7 @@ pub fn Task.compute(edit self, length: Ticks, limit: Ticks) -> Ticks {
 
 // Returns the packet that it replied to.
 pub fn Task.reply(edit self, finished_at: Ticks) -> ignorable Packet {
-  packet = @request.take() else panic("a script replies only after it receives")
+  packet = @packet.take() else panic("a script replies only after it receives")
   delay: Ticks = finished_at - packet.arrived_at
   @completed += 1
   @total_delay += delay
@@ -54,14 +55,8 @@ pub fn Task.reply(edit self, finished_at: Ticks) -> ignorable Packet {
   packet
 }
 
-// A delay runs from a request's arrival to the end of its reply. Both are none until a request is
-// completed.
+// A delay runs from a packet's arrival to the end of its reply. Both of these are none until the
+// task has replied to one.
 pub fn Task.mean_delay(self) -> Int? { rounded_mean(@total_delay, @completed) }
 
 pub fn Task.worst_delay(self) -> Int? { @worst_delay }
-
-// Rounds to the nearest tick, with halves going up. It's none if the count is 0.
-pub fn rounded_mean(total: i128, count: Int) -> Int? {
-  if count == 0 { return none }
-  Int((total + count / 2) / count)
-}

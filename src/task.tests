@@ -1,6 +1,6 @@
-import ./scenario { answers_each_request, max_number }
+import ./scenario { replies_to_each_packet, max_number }
 
-fn after_requests(times: [(Ticks, Ticks)]) -> Task {
+fn after_packets(times: [(Ticks, Ticks)]) -> Task {
   var task = Task([:receive, :reply])
   for (arrived_at, finished_at) in times {
     task.receive(Packet { arrived_at, request: 0 })
@@ -27,21 +27,21 @@ test "a task resumes a compute step, and repeats its script" {
 }
 
 test "delays run from arrival to reply" {
-  task = after_requests([(10, 17), (12, 16)])
+  task = after_packets([(10, 17), (12, 16)])
   expect task.mean_delay() == 6 and task.worst_delay() == 7
-  expect after_requests([(0, 2), (0, 2), (0, 3)]).mean_delay() == 2
-  expect after_requests([]).mean_delay() is none and after_requests([]).worst_delay() is none
+  expect after_packets([(0, 2), (0, 2), (0, 3)]).mean_delay() == 2
+  expect after_packets([]).mean_delay() is none and after_packets([]).worst_delay() is none
 }
 
 test "the longest delays don't overflow their total" {
-  expect after_requests(List.filled(20, (0, max_number))).mean_delay() == max_number
+  expect after_packets(List.filled(20, (0, max_number))).mean_delay() == max_number
 }
 
 test "receives and replies have to alternate" {
-  expect answers_each_request([:compute(1)])
-  expect answers_each_request([:sleep(1), :receive, :compute(1), :reply, :receive, :reply])
-  expect not answers_each_request([:receive])
-  expect not answers_each_request([:reply, :receive])
-  expect not answers_each_request([:receive, :receive, :reply, :reply])
-  expect not answers_each_request([:receive, :reply, :reply])
+  expect replies_to_each_packet([:compute(1)])
+  expect replies_to_each_packet([:sleep(1), :receive, :compute(1), :reply, :receive, :reply])
+  expect not replies_to_each_packet([:receive])
+  expect not replies_to_each_packet([:reply, :receive])
+  expect not replies_to_each_packet([:receive, :receive, :reply, :reply])
+  expect not replies_to_each_packet([:receive, :reply, :reply])
 }

@@ -1,17 +1,17 @@
-// Merges a scenario's flows into one sequence of arrivals, which it makes as they're needed. They
-// are the first copies of requests. It knows nothing of the kernel, so both kernels get the same
-// ones.
+// Merges a scenario's flows into one sequence of requests, which it makes as they're needed. It
+// knows nothing of the kernel or of resent copies, so both kernels get the same requests.
 import random
 import xxh
 import ./scenario { Flow, Scenario, Ticks }
-import ./sent { packets_from, packets_in_flows, packets_sent, seeds_after }
+import ./sent { requests_from, requests_in_flows, requests_sent, seeds_after }
 
-pub data Arrival { time: Ticks, receiver: Size, is_resent: Bool = false }
+// A new request, whose first copy arrives at this time.
+pub data Request { time: Ticks, receiver: Size }
 
-// One flow. `next_time` is when its next packet is due, even if that's too late to arrive.
+// One flow. `next_time` is when its next request is due, even if that's too late to arrive.
 type Source { flow: Flow, receiver: Size, rng: random.Rng, next_time: ProofOnly<Int> }
 
-// A source's next packet. Sources are numbered in the scenario's order, which breaks ties.
+// A source's next request. Sources are numbered in the scenario's order, which breaks ties.
 type Due { time: Ticks, source: Size }
 
 fn is_earlier(a: Due, b: Due) -> Bool { (a.time, a.source) < (b.time, b.source) }
@@ -19,20 +19,20 @@ fn is_earlier(a: Due, b: Due) -> Bool { (a.time, a.source) < (b.time, b.source) 
 pub type Traffic { sources: List<Source>, due: Heap<Due>, pub readonly end: Ticks }
   claim is_heap(@due.items(), is_earlier) and are_due(@due.items(), @sources, @end)
 
-pub spec fn Traffic.packets_left(self, id: Size, before: Int) -> Int {
-  packets_left(@sources, id, before)
+pub spec fn Traffic.requests_left(self, id: Size, before: Int) -> Int {
+  requests_left(@sources, id, before)
 }
 
-// Counts the packets that these sources have yet to send to a receiver before this time.
-spec fn packets_left(sources: [Source], id: Size, before: Int) -> Int {
-  sources.sum(source => source.packets_left(id, before))
+// Counts the requests that these sources have yet to send to a receiver before this time.
+spec fn requests_left(sources: [Source], id: Size, before: Int) -> Int {
+  sources.sum(source => source.requests_left(id, before))
 }
 
-spec fn Source.packets_left(self, id: Size, before: Int) -> Int {
-  if @receiver == id { packets_from(@next_time, @flow, @rng, before) } else { 0 }
+spec fn Source.requests_left(self, id: Size, before: Int) -> Int {
+  if @receiver == id { requests_from(@next_time, @flow, @rng, before) } else { 0 }
 }
 
-// Each source has one entry, for its next packet, unless that's too late to arrive.
+// Each source has one entry, for its next request, unless that's too late to arrive.
 spec fn are_due(entries: [Due], sources: [Source], end: Ticks) -> Bool {
   (every due in entries {
     due.source < sources.size and due.time == sources[due.source].next_time
@@ -46,7 +46,7 @@ pub fn Traffic.new(scenario: Scenario) -> Traffic {
   claim result.end == scenario.ticks
   claim every id: Size {
     every time: Int {
-      result.packets_left(id, time) == packets_sent(scenario, id, time)
+      result.requests_left(id, time) == requests_sent(scenario, id, time)
     }
   }
 
@@ -54,8 +54,8 @@ pub fn Traffic.new(scenario: Scenario) -> Traffic {
   for receiver, plan in scenario.receivers {
     invariant every id: Size {
       every time: Int {
-        packets_left(sources, id, time)
-          == if id < receiver { packets_sent(scenario, id, time) } else { 0 }
+        requests_left(sources, id, time)
+          == if id < receiver { requests_sent(scenario, id, time) } else { 0 }
       }
     }
 
@@ -69,10 +69,10 @@ pub fn Traffic.new(scenario: Scenario) -> Traffic {
       invariant identical(seeds, seeds_after(first_seeds, at))
       invariant every id: Size {
         every time: Int {
-          packets_left(sources, id, time)
-            == packets_left(earlier, id, time)
+          requests_left(sources, id, time)
+            == requests_left(earlier, id, time)
               + if id == receiver {
-                packets_in_flows(plan.flows[..at], first_seeds, time)
+                requests_in_flows(plan.flows[..at], first_seeds, time)
               } else {
                 0
               }
@@ -95,37 +95,37 @@ pub fn Traffic.new(scenario: Scenario) -> Traffic {
   Traffic { sources, due: Heap.of(due, is_earlier), end: scenario.ticks }
 }
 
-// Returns the time of the next arrival, or the end of the run if there are no more.
+// Returns the time of the next request, or the end of the run if there are no more.
 pub fn Traffic.next_time(self) -> Ticks {
-  // No packet is left that's due earlier.
+  // No request is left that's due earlier.
   claim result <= @end
   claim every id: Size {
     every time: Int {
-      if time <= result { @packets_left(id, time) == 0 }
+      if time <= result { @requests_left(id, time) == 0 }
     }
   }
 
   @due.peek()?.time else @end
 }
 
-// Whether the next arrival is before this time, or is at it and for an earlier receiver.
+// Whether the next request is before this time, or is at it and for an earlier receiver.
 pub fn Traffic.is_ahead_of(self, time: Int, receiver: Int) -> Bool {
   due = @due.peek() else return false
   due.time < time or (due.time == time and @sources[due.source].receiver < receiver)
 }
 
 pub Traffic is Iterator {
-  inline fn next(edit self) -> Arrival? {
+  inline fn next(edit self) -> Request? {
     claim @end == old @end and @next_time() >= old @next_time()
     claim (result is none) == (old @next_time() == @end)
 
-    // It hands out one of the packets that were left, and keeps all the others.
-    claim if result is some(arrival) {
-      arrival.time == old @next_time() and every id: Size {
+    // It hands out one of the requests that were left, and keeps all the others.
+    claim if result is some(request) {
+      request.time == old @next_time() and every id: Size {
         every time: Int {
-          @packets_left(id, time)
-            == (old self).packets_left(id, time)
-              - Int(id == arrival.receiver and arrival.time < time)
+          @requests_left(id, time)
+            == (old self).requests_left(id, time)
+              - Int(id == request.receiver and request.time < time)
         }
       }
     }
@@ -140,7 +140,7 @@ pub Traffic is Iterator {
       @due.pop(is_earlier)
     }
 
-    Arrival { time: due.time, receiver: source.receiver }
+    Request { time: due.time, receiver: source.receiver }
   }
 }
 
