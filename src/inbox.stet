@@ -6,6 +6,12 @@ import ./scenario { DropRule, Policy, Positive, Ticks }
 // only carry that number, so they can't tell copies apart.
 pub data Packet { arrived_at: Ticks, request: Int }
 
+// What happens when a packet arrives.
+type Admission =
+  | join            // It joins the back of the queue.
+  | push_out(Size)  // It joins the back, and the raw packet at this position is dropped.
+  | drop_arrival
+
 pub type Inbox {
   pub readonly policy: Policy,
   pub readonly capacity: Positive,
@@ -87,9 +93,8 @@ pub fn Inbox.oldest(self) -> Ticks? { (try (@ready.first() else @raw.first())).a
 // Returns the ticks of processing that the first raw packet still needs.
 pub fn Inbox.work_left(self) -> Int { @cost - @progress }
 
-// Queues an arrival or drops it, and returns whether it was queued. The eager kernel's raw packets
-// wait in a backlog that all receivers share, so it's that backlog which has to have room.
-pub inline fn Inbox.admit(edit self, packet: Packet, is_backlog_full: Bool = false) -> Bool {
+// Queues an arrival or drops it, and returns whether it was queued.
+pub inline fn Inbox.admit(edit self, packet: Packet, is_backlog_full: Bool) -> Bool {
   // Nobody sends a copy after being acknowledged.
   proved require not @acknowledged.has(packet.request)
 
@@ -109,25 +114,43 @@ pub inline fn Inbox.admit(edit self, packet: Packet, is_backlog_full: Bool = fal
       and @packets() == if result { before + [packet] } else { before }
   }
 
-  has_room = match @policy {
-    :lazy => @raw.size + @ready.size < @capacity or (@drop_rule is :oldest and @push_out_oldest())
-    :eager => not is_backlog_full
+  admission = @admission(is_backlog_full)
+  @arrived += 1
+  match admission {
+    :join => {}
+    :push_out(at) => {
+      @raw.remove(at)
+      @dropped += 1
+    }
+    :drop_arrival => {
+      @dropped += 1
+      return false
+    }
   }
 
-  @arrived += 1
-  if has_room { @raw.push_back(packet) } else { @dropped += 1 }
-  has_room
+  @raw.push_back(packet)
+  true
 }
 
-// Drops the oldest packet that has had no processing, so that none is wasted. Returns false if
-// there isn't one.
-fn Inbox.push_out_oldest(edit self) -> Bool {
-  first_untouched = @being_processed()
-  if first_untouched == @raw.size { return false }
+// Decides what happens to an arrival. The eager kernel's raw packets wait in a backlog that all
+// receivers share, so there it's the backlog that has to have room.
+inline fn Inbox.admission(self, is_backlog_full: Bool) -> Admission {
+  if @policy is :eager {
+    return if is_backlog_full { :drop_arrival } else { :join }
+  }
 
-  @raw.remove(first_untouched)
-  @dropped += 1
-  true
+  if @raw.size + @ready.size < @capacity { return :join }
+  match @drop_rule {
+    :newest => :drop_arrival
+    :oldest => if @first_untouched() is some(at) { :push_out(at) } else { :drop_arrival }
+  }
+}
+
+// Returns the position in `raw` of the oldest packet that has had no processing, and so can be
+// dropped without waste. Packets are processed from the front, so only the first can have had any.
+fn Inbox.first_untouched(self) -> Size? {
+  at = if @progress > 0 { 1 } else { 0 }
+  if at < @raw.size { at } else { none }
 }
 
 // Spends some ticks on the first raw packet, starting at `now`. Returns the packet if its

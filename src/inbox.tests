@@ -3,9 +3,12 @@ fn Inbox.counts(self) -> [Int; 4] { [@delivered, @dropped, @queued(), @being_pro
 
 fn packet(arrived_at: Ticks) -> Packet { Packet { arrived_at, request: arrived_at + 100 } }
 
+// Admits a packet that arrives at this time, while the eager kernel's backlog has room.
+fn Inbox.arrive(edit self, time: Ticks) -> Bool { @admit(packet(time), is_backlog_full: false) }
+
 test "a packet is queued, then processed, then delivered" {
   var inbox = Inbox(:lazy, capacity: 2, cost: 5)
-  _ = inbox.admit(packet(7))
+  _ = inbox.arrive(7)
   expect inbox.counts() == [0, 0, 1, 0]
   inbox.process(now: 7, ticks: 3)
   expect inbox.counts() == [0, 0, 0, 1] and inbox.work_left() == 2 and not inbox.has_ready()
@@ -17,7 +20,7 @@ test "a packet is queued, then processed, then delivered" {
 
 test "a full queue drops the newcomer, and spends nothing on it" {
   var inbox = Inbox(:lazy, capacity: 2, cost: 5)
-  for time in 1..=3 { _ = inbox.admit(packet(time)) }
+  for time in 1..=3 { _ = inbox.arrive(time) }
   expect inbox.counts() == [0, 1, 2, 0] and inbox.processing_ticks == 0
   inbox.process(now: 3, ticks: 5)
   inbox.process(now: 8, ticks: 5)
@@ -45,9 +48,9 @@ test "drop oldest pushes out the oldest packet that has had no processing, or el
   )
 
   var inbox = Inbox(:lazy, capacity: 3, cost: 2, drop_rule: :oldest)
-  for time in 1..=3 { expect inbox.admit(packet(time)) }
+  for time in 1..=3 { expect inbox.arrive(time) }
   for _ in 0..ticks { inbox.process(now: 3, ticks: 1) }
-  for time in 4..=5 { expect inbox.admit(packet(time)) == (ticks < 5) }
+  for time in 4..=5 { expect inbox.arrive(time) == (ticks < 5) }
   expect inbox.dropped == 2 and inbox.oldest() == kept[0]
   expect inbox.drain() == kept
   expect inbox.processing_ticks == 3 * 2
@@ -56,20 +59,20 @@ test "drop oldest pushes out the oldest packet that has had no processing, or el
 test "a packet keeps its place in the queue until it's delivered" {
   var inbox = Inbox(:lazy, capacity: 1, cost: 2)
   for time in 0..3 {
-    _ = inbox.admit(packet(time))
+    _ = inbox.arrive(time)
     if inbox.has_raw() { inbox.process(now: time, ticks: 1) }
   }
 
   expect inbox.counts() == [0, 2, 1, 0]
   _ = inbox.deliver()
-  _ = inbox.admit(packet(3))
+  _ = inbox.arrive(3)
   expect inbox.counts() == [1, 2, 1, 0]
 }
 
 test "a packet is in time if its processing ends by the deadline" {
   for (start, in_time) in [(13, 1), (14, 0)] {
     var inbox = Inbox(:lazy, capacity: 1, cost: 2, deadline: 5)
-    _ = inbox.admit(packet(10))
+    _ = inbox.arrive(10)
     inbox.process(now: start, ticks: 2)
     expect inbox.in_time == in_time and inbox.has_ready()
   }
@@ -77,8 +80,8 @@ test "a packet is in time if its processing ends by the deadline" {
 
 test "the eager kernel processes a packet before it finds that the queue is full" {
   var inbox = Inbox(:eager, capacity: 1, cost: 5, deadline: 99)
-  expect inbox.admit(packet(0))
-  expect inbox.admit(packet(0))
+  expect inbox.arrive(0)
+  expect inbox.arrive(0)
   expect not inbox.admit(packet(0), is_backlog_full: true)
   inbox.process(now: 0, ticks: 5)
   inbox.process(now: 5, ticks: 5)
@@ -87,7 +90,7 @@ test "the eager kernel processes a packet before it finds that the queue is full
 
 test "processing returns a packet only when it ends, and only if the packet is kept" {
   var inbox = Inbox(:eager, capacity: 1, cost: 5)
-  for time in 0..2 { _ = inbox.admit(packet(time)) }
+  for time in 0..2 { _ = inbox.arrive(time) }
   expect inbox.process(now: 1, ticks: 4) is none
   expect inbox.process(now: 5, ticks: 1) == packet(0)
   expect inbox.process(now: 6, ticks: 5) is none
