@@ -171,7 +171,7 @@ pub inline fn Machine.sort(edit self, arrival: Arrival, ticks: Ticks) {
   if is_queued and @policy is :eager { @backlog.push_back(arrival.receiver) }
 
   payer = if @policy is :lazy { some(arrival.receiver) } else { @last_to_run }
-  if payer is some(id) { @receivers[id].charge(ticks) } else { @uncharged_ticks += ticks }
+  charge(payer, ticks, edit @receivers, edit @uncharged_ticks)
   @now += ticks
 }
 
@@ -186,8 +186,15 @@ pub inline fn Machine.process_backlog(edit self, limit: Positive) {
   edit receiver = @receivers[@backlog[0]]
   if receiver.inbox.work_left() <= limit { @backlog.pop_front() }
   ticks = receiver.process(@now, limit)
-  if @last_to_run is some(id) { @receivers[id].charge(ticks) } else { @uncharged_ticks += ticks }
+  charge(@last_to_run, ticks, edit @receivers, edit @uncharged_ticks)
   @now += ticks
+}
+
+// Charges an interrupt's ticks to a receiver, or to nobody if `payer` is none. It can't be a
+// method, since Machine's claims don't hold until the ticks have been both charged and put on the
+// clock.
+inline fn charge(payer: Size?, ticks: Ticks, edit receivers: [Receiver], edit uncharged: Int) {
+  if payer is some(id) { receivers[id].charge(ticks) } else { uncharged += ticks }
 }
 
 // Gives a receiver the CPU for at most `limit` ticks, and returns how many it used.
