@@ -1,46 +1,47 @@
-// The ends of the tasks' sleeps. They ring by time, and then in the scenario's order.
+// The ends of the tasks' sleeps. They're timers that never move, and timers.stet says why they
+// aren't kept as the others are.
 import ./scenario { Ticks }
-
-pub data Alarm { time: Ticks, receiver: Size }
-
-fn is_earlier(a: Alarm, b: Alarm) -> Bool { (a.time, a.receiver) < (b.time, b.receiver) }
+import ./timers { Timer, is_earlier }
 
 pub type Alarms {
-  heap: Heap<Alarm> = Heap(),
+  pub readonly end: Ticks,
+  heap: Heap<Timer> = Heap(),
+  pub readonly next_time: Ticks,  // It's stored, since the kernel reads it at every event.
   // When each receiver's alarm rings, if it has one.
   pub readonly times: ProofOnly<SpecMap<Size, Ticks>> = proof_only(SpecMap<Size, Ticks>()),
 }
   claim is_heap(@heap.items(), is_earlier)
-  claim every alarm in @heap.items() { @times.get(alarm.receiver) == alarm.time }
+  claim every alarm in @heap.items() {
+    @times.get(alarm.receiver) == alarm.time and alarm.time < @end
+  }
   claim every id: Size {
     @heap.items().count(alarm => alarm.receiver == id) == Int(@times.has(id))
   }
+  claim @next_time == (@heap.peek()?.time else @end)
+  claim @next_time <= @end and every _, time in @times { @next_time <= time }
 
-pub fn Alarms.new() -> Alarms { Alarms {} }
+pub fn Alarms.new(end: Ticks) -> Alarms { Alarms { end, next_time: end } }
 
-// Returns when the earliest alarm rings.
-pub fn Alarms.next_time(self) -> Ticks? {
-  claim every id: Size {
-    if @times.get(id) is some(time) { result is some(next) and next <= time }
-  }
+pub inline fn Alarms.set(edit self, receiver: Size, time: Int) {
+  proved require not @times.has(receiver) and time >= 0
+  claim identical(
+    @times,
+    if time < @end { (old @times).with_entry(receiver, time) } else { old @times },
+  )
 
-  @heap.peek()?.time
-}
-
-pub fn Alarms.set(edit self, receiver: Size, time: Ticks) {
-  proved require not @times.has(receiver)
-  claim identical(@times, (old @times).with_entry(receiver, time))
-
-  @heap.push(Alarm { time, receiver }, is_earlier)
+  if time >= @end { return }
+  @heap.push(Timer { time, receiver }, is_earlier)
+  @next_time = min(@next_time, time)
   @times = proof_only(@times.with_entry(receiver, time))
 }
 
 // Removes the earliest alarm, and returns it.
-pub fn Alarms.ring(edit self) -> Alarm {
-  claim (old self).next_time() == result.time and (old @times).get(result.receiver) == result.time
+pub fn Alarms.ring(edit self) -> Timer {
+  claim old @next_time == result.time and (old @times).get(result.receiver) == result.time
   claim identical(@times, (old @times).without(result.receiver))
 
   alarm = @heap.pop(is_earlier) else panic("an alarm is due")
+  @next_time = @heap.peek()?.time else @end
   @times = proof_only(@times.without(alarm.receiver))
   alarm
 }

@@ -18,13 +18,13 @@ type Kernel {
   machine: Machine,
   traffic: Traffic,
   run_queue: RunQueue,
-  alarms: Alarms = Alarms(),
+  alarms: Alarms,         // When each sleeping task wakes.
   sender_timers: Timers,  // When each receiver's senders next act.
 }
 
 // What holds between one event and the next.
 spec fn Kernel.is_consistent(self) -> Bool {
-  @end == @machine.scenario.ticks == @traffic.end
+  @end == @machine.scenario.ticks == @traffic.end == @alarms.end == @sender_timers.end
     and @sort_cost == @machine.scenario.sort_cost
     and (every id: Size {
       every time: Int { @has_every_request(id, time) }
@@ -104,7 +104,8 @@ fn Kernel.new(scenario: Scenario, policy: Policy) -> Kernel {
     machine: Machine(scenario, policy),
     traffic: Traffic(scenario),
     run_queue: RunQueue(scenario.receivers.map(plan => plan.priority), scenario.slice),
-    sender_timers: Timers(scenario.receivers.size),
+    alarms: Alarms(scenario.ticks),
+    sender_timers: Timers(scenario.receivers.size, scenario.ticks),
   }
 
   for id in 0..scenario.receivers.size {
@@ -135,22 +136,22 @@ inline fn Kernel.advance(edit self) -> Bool {
   claim @machine.policy == old @machine.policy and @end == old @end
   claim if old @machine.now <= @end { @machine.now <= @end and (result or @machine.now == @end) }
 
-  next_alarm = @alarms.next_time() else @end
+  // The end of the run is an event too, and each of these is that if it has nothing due earlier.
+  next_alarm = @alarms.next_time
   next_timer = @sender_timers.next_time
-  next_request = @traffic.next_time()
+  next_event = min(min(next_alarm, next_timer), @traffic.next_time())
 
-  // The end is an event too.
-  next_event = min(min(next_alarm, next_timer), min(next_request, @end))
+  // These branches are the rule for the order within a tick. Sleeps end first. Then packets arrive
+  // in the order of their receivers, each one's resent copies before its new requests. The CPU
+  // works last, when nothing more is due.
   if next_event > @machine.now {
     @use_cpu(limit: next_event - @machine.now)
   } else if next_event == @end {
     return false
   } else if next_event == next_alarm {
     @ring_alarm()
-  } else if next_event == next_timer
-      and @sender_timers.first() is some(timer)
-      and not @traffic.is_ahead_of(timer.time, timer.key) {
-    @run_sender(timer.key, timer.time)
+  } else if next_event == next_timer and not @traffic.is_ahead_of(@sender_timers.first()) {
+    @run_sender(@sender_timers.first().receiver, next_timer)
   } else {
     @take_request()
   }
@@ -160,7 +161,7 @@ inline fn Kernel.advance(edit self) -> Bool {
 
 fn Kernel.ring_alarm(edit self) {
   proved require @is_consistent()
-  proved require @alarms.next_time() is some(time) and time <= @machine.now
+  proved require @alarms.next_time <= @machine.now and @alarms.next_time < @end
   claim @is_consistent()
 
   alarm = @alarms.ring()
@@ -241,12 +242,13 @@ inline fn Kernel.run_receiver(edit self, id: Size, limit: Positive) {
   }
 
   ticks = @machine.dispatch(id, work, stretch)
+  prove every other: Size { other == id or @has_right_alarm(other) }
+  prove if work is :help { @has_right_alarm(id) }
   @update_sender_timer(id)
 
   // A helper can run while its task sleeps, and that sleep already has its alarm.
   if work is not :help { @set_alarm_if_asleep(id, since: @machine.now) }
 
-  // Without this step, the proof needs the long search.
   prove every other: Size { @has_right_alarm(other) }
   @run_queue.spend(ticks, has_work: @machine.receivers[id].next_work() is not none)
 }
@@ -264,11 +266,16 @@ inline fn Kernel.update_sender_timer(edit self, id: Size) {
   if @machine.receivers[id].senders is some(senders) { @sender_timers.set(id, senders.next_time()) }
 }
 
-// A sleep that outlasts the run needs no alarm.
 inline fn Kernel.set_alarm_if_asleep(edit self, id: Size, since: Ticks) {
-  proved require not @alarms.times.has(id)
-
-  if @machine.receivers[id].task.step() is :sleep(length) and since + length < @end {
-    @alarms.set(id, since + length)
+  proved require id < @machine.receivers.size and @alarms.end == @end and not @alarms.times.has(id)
+  proved require if @machine.receivers[id].task.step() is :sleep(length) {
+    @machine.receivers[id].wake_time() == since + length
   }
+
+  claim @has_right_alarm(id)
+  claim every other: Size {
+    other == id or @alarms.times.get(other) == (old @alarms.times).get(other)
+  }
+
+  if @machine.receivers[id].task.step() is :sleep(length) { @alarms.set(id, since + length) }
 }

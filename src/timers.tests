@@ -1,21 +1,25 @@
-test "each key's latest timer is due once, by time and then by key" (changes: List<(u8, u8?)>) {
-  count = each(1..=8)
-  var timers = Timers(count), latest = Map<Int, Int?>()
+test "each receiver's latest timer is due once, by time and then by receiver, until the run ends" (
+  changes: List<(u8, u8?)>,
+) {
+  (count, end) = (each(1..=8), each(2, 4))
+  var timers = Timers(count, end), latest = Map<Int, Int?>()
   for (number, delay) in changes {
     // Small numbers make ties and moves common.
-    key = Int(number) % count
+    receiver = Int(number) % count
     time = delay.map(ticks => Int(ticks) % 4)
-    timers.set(key, time)
-    latest[key] = time
+    timers.set(receiver, time)
+    latest[receiver] = time
   }
 
   var due = List<(Int, Int)>()
-  while timers.first() is some(timer) {
+  while timers.next_time < end {
+    timer = timers.first()
     expect timers.next_time == timer.time
-    due.push((timer.time, timer.key))
-    timers.set(timer.key, none)
+    due.push((timer.time, timer.receiver))
+    timers.set(timer.receiver, none)
   }
 
-  expect due == latest.filter_map((key, time) => (try time, key)).sorted()
-  expect timers.nodes.all(node => node is none) and timers.next_time == Int.max_value()
+  all_set = latest.filter_map((receiver, time) => (try time, receiver)).sorted()
+  expect due == all_set.filter(((time, _)) => time < end)
+  expect timers.nodes.all(node => node.time == end) and timers.next_time == end
 }

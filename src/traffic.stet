@@ -4,6 +4,7 @@ import random
 import xxh
 import ./scenario { Flow, Scenario, Ticks }
 import ./sent { requests_from, requests_in_flows, requests_sent, seeds_after }
+import ./timers { Timer }
 
 // A new request, whose first copy arrives at this time.
 pub data Request { time: Ticks, receiver: Size }
@@ -108,10 +109,11 @@ pub fn Traffic.next_time(self) -> Ticks {
   @due.peek()?.time else @end
 }
 
-// Whether the next request is before this time, or is at it and for an earlier receiver.
-pub fn Traffic.is_ahead_of(self, time: Int, receiver: Int) -> Bool {
+// Whether the next request is before this timer, or is at its time and for an earlier receiver.
+pub fn Traffic.is_ahead_of(self, timer: Timer) -> Bool {
   due = @due.peek() else return false
-  due.time < time or (due.time == time and @sources[due.source].receiver < receiver)
+  due.time < timer.time
+    or (due.time == timer.time and @sources[due.source].receiver < timer.receiver)
 }
 
 pub Traffic is Iterator {
