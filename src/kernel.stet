@@ -59,7 +59,7 @@ spec fn Kernel.has_right_alarm(self, id: Size) -> Bool {
 
 // A receiver has a timer just if one of its senders is due to act, and it's for that time.
 spec fn Kernel.has_right_sender_timer(self, id: Int) -> Bool {
-  @sender_timers.times.get(id) == @machine.receivers.get(id)?.senders?.next_time()
+  @sender_timers.times.get(id) == @machine.receivers.get(id)?.senders?.waitlist.next_time()
 }
 
 // Every receiver that has work is in the run queue, with the priority that the scenario gave it.
@@ -176,7 +176,7 @@ inline fn Kernel.run_sender(edit self, id: Size, time: Ticks) {
   claim @is_consistent()
   claim if old @machine.now <= @end { @machine.now <= @end }
 
-  if @machine.receivers[id].senders?.next_resend() == time {
+  if @machine.receivers[id].senders?.waitlist.next_resend() == time {
     @sort(Arrival { time, receiver: id, is_resent: true })
   } else {
     @machine.give_up(id)
@@ -263,7 +263,9 @@ inline fn Kernel.update_sender_timer(edit self, id: Size) {
   proved require every other: Int { other == id or @has_right_sender_timer(other) }
   claim every other: Int { @has_right_sender_timer(other) }
 
-  if @machine.receivers[id].senders is some(senders) { @sender_timers.set(id, senders.next_time()) }
+  if @machine.receivers[id].senders is some(senders) {
+    @sender_timers.set(id, senders.waitlist.next_time())
+  }
 }
 
 inline fn Kernel.set_alarm_if_asleep(edit self, id: Size, since: Ticks) {

@@ -29,8 +29,8 @@ pub type Machine {
       and @receivers[id].inbox.drop_rule == plan.drop_rule
       and @receivers[id].inbox.cost == plan.cost
       and @receivers[id].has_helper == plan.has_helper
-      and @receivers[id].senders?.resends.first_gap == plan.resend
-      and @receivers[id].senders?.patience == plan.patience
+      and @receivers[id].senders?.waitlist.first_gap == plan.resend
+      and @receivers[id].senders?.waitlist.patience == plan.patience
   }
   claim every method { identical(@scenario, old @scenario) }
   claim if @policy is :lazy {
@@ -121,7 +121,10 @@ pub spec fn Machine.is_outranked(self, id: Size) -> Bool {
 pub spec fn Machine.is_next_packet(self, arrival: Arrival) -> Bool {
   receiver = @receivers.get(arrival.receiver) else return false
   if arrival.time > @now { return false }
-  if arrival.is_resent { return receiver.senders?.next_resend() == arrival.time }
+  if arrival.is_resent {
+    return receiver.senders?.waitlist.next_resend() == arrival.time
+  }
+
   requests_sent(@scenario, arrival.receiver, before: arrival.time)
     <= receiver.requests()
     < requests_sent(@scenario, arrival.receiver, before: arrival.time + 1)
@@ -240,9 +243,9 @@ pub fn Machine.wake(edit self, id: Size) {
 pub fn Machine.give_up(edit self, id: Size) {
   // No sender gives up early, or with a copy still to send.
   proved require @receivers.get(id)?.senders is some(senders)
-    and senders.next_time() is some(time)
+    and senders.waitlist.next_time() is some(time)
     and time <= @now
-    and senders.next_resend() != time
+    and senders.waitlist.next_resend() != time
 
   @receivers[id].give_up()
 }

@@ -35,7 +35,7 @@ pub type Receiver {
   }
   // No copy is due from a sender that's been acknowledged.
   claim if @senders is some(senders) {
-    every request, _ in senders.resends.times { not @inbox.acknowledged.has(request) }
+    every request, _ in senders.waitlist.due_times { not @inbox.acknowledged.has(request) }
   }
 
 pub fn Receiver.new(plan: ReceiverPlan, policy: Policy) -> Receiver {
@@ -54,7 +54,7 @@ pub spec fn Receiver.requests(self) -> Int { @inbox.arrived - (@senders?.resent 
 
 // Whether a resent copy is due before this time.
 pub spec fn Receiver.gets_copy_before(self, time: Int) -> Bool {
-  @senders is some(senders) and senders.resends.next_time() is some(due) and due < time
+  @senders is some(senders) and senders.waitlist.next_resend() is some(due) and due < time
 }
 
 // Returns the ticks that served this receiver, whoever was charged for them.
@@ -120,7 +120,7 @@ pub inline fn Receiver.admit(
 }
 
 pub fn Receiver.give_up(edit self) {
-  proved require @senders?.next_time() != @senders?.next_resend()
+  proved require @senders?.waitlist.next_time() != @senders?.waitlist.next_resend()
 
   edit senders = @senders else panic("a sender is due to give up")
   senders.give_up()

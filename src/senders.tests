@@ -48,7 +48,7 @@ test "the longest waits don't overflow their total" {
 // `end`.
 fn Senders.copies_before(edit self, end: Int) -> List<(Int, Int)> {
   var copies = List<(Int, Int)>()
-  while @next_resend() is some(time) and time < end { copies.push((time, @resend())) }
+  while @waitlist.next_resend() is some(time) and time < end { copies.push((time, @resend())) }
   copies
 }
 
@@ -99,7 +99,7 @@ test "requests that are over leave nothing behind, even after one that waits for
     """)
 
   expect senders.counts() == [200, 0, 1, 0]
-  var resends = copy senders.resends
-  resends.cancel(1)
-  expect resends.next_time() is none
+  var waitlist = copy senders.waitlist
+  waitlist.acknowledge(1)
+  expect waitlist.next_resend() is none
 }
