@@ -91,7 +91,7 @@ pub fn Roster.find(self, request: Int) -> Entry? {
 }
 
 // Returns the next request after this one that has another copy to come. That can mean passing many
-// that have none, but each of them is passed at most once for each of the waitlist's 60 ages.
+// that have none, but each of them is passed at most once for each age at which copies go out.
 pub inline fn Roster.next_resending(self, after: Entry) -> Entry? {
   claim if result is some(next) { @is_resending(next) and next.request > after.request }
   claim every request: Int {

@@ -1,4 +1,5 @@
 import random
+import ./roster { Entry }
 
 type Waiting { request: Int, sent_at: Int, resent: Int = 0 }
 
