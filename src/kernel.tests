@@ -1,17 +1,11 @@
 import ./model
 import ./parse
-import ./samples
+import ./samples { steady }
 import ./scenario { Flow, ReceiverPlan, Step, max_number }
 
 const wildfire: [u8] = embed "../examples/wildfire.txt"
 
-fn at(times: [Ticks]) -> List<Flow> {
-  times.map(time => Flow { from: time, until: time + 1, min_gap: 1, max_gap: 1 })
-}
-
-fn steady(gap: Positive) -> List<Flow> {
-  [Flow { from: 0, until: max_number, min_gap: gap, max_gap: gap }]
-}
+fn at(times: [Ticks]) -> List<Flow> { times.map(time => steady(1, from: time, until: time + 1)) }
 
 test "a request is sorted, processed, received, computed and answered" {
   web = ReceiverPlan { name: "web", script: [:receive, :compute(5), :reply], flows: at([3]) }
@@ -36,15 +30,15 @@ test "processing runs at the receiver's priority" {
 }
 
 test "processing comes out of the receiver's own turns" {
-  web = ReceiverPlan { name: "web", flows: steady(1) }
+  web = ReceiverPlan { name: "web", flows: [steady(1)] }
   batch = ReceiverPlan { name: "batch", script: [:compute(1)] }
   machine = run(Scenario { ticks: 1000, sort_cost: 0, receivers: [web, batch] }, :lazy)
   expect machine.receivers.map(receiver => receiver.charged) == [500, 500]
 }
 
 test "a flood loses its own packets, and nobody else's" {
-  web = ReceiverPlan { name: "web", flows: steady(2) }
-  editor = ReceiverPlan { name: "editor", priority: 1, capacity: 1, flows: steady(100) }
+  web = ReceiverPlan { name: "web", flows: [steady(2)] }
+  editor = ReceiverPlan { name: "editor", priority: 1, capacity: 1, flows: [steady(100)] }
   machine = run(Scenario { ticks: 1000, receivers: [web, editor] }, :lazy)
   expect machine.receivers[0].inbox.dropped > 400
   expect machine.receivers[1].inbox.dropped == 0 and machine.receivers[1].task.completed == 10
@@ -72,7 +66,7 @@ test "drop oldest keeps what a helper has processed, so a flood doesn't keep the
     drop_rule: :oldest,
     has_helper: true,
     script: [:compute(999)],
-    flows: steady(1),
+    flows: [steady(1)],
   }
 
   receiver = run(Scenario { ticks: 1000, sort_cost: 0, receivers: [web] }, :lazy).receivers[0]
@@ -109,7 +103,7 @@ test "a helper has only its receiver's priority" {
 }
 
 test "a flooded helper stops at a full queue, and lets its task run" {
-  web = ReceiverPlan { name: "web", has_helper: true, script: [:compute(999)], flows: steady(1) }
+  web = ReceiverPlan { name: "web", has_helper: true, script: [:compute(999)], flows: [steady(1)] }
   receiver = run(Scenario { ticks: 1000, sort_cost: 0, receivers: [web] }, :lazy).receivers[0]
   expect receiver.helper_ticks == 16 * 10 and receiver.script_ticks == 840
 }
@@ -123,8 +117,8 @@ test "a helper waits while its task receives, but goes ahead of the reply" {
 }
 
 test "the eager kernel spends a flood's ticks on packets that nobody reads" {
-  web = ReceiverPlan { name: "web", flows: steady(2) }
-  editor = ReceiverPlan { name: "editor", priority: 1, flows: steady(100) }
+  web = ReceiverPlan { name: "web", flows: [steady(2)] }
+  editor = ReceiverPlan { name: "editor", priority: 1, flows: [steady(100)] }
   machine = run(Scenario { ticks: 1000, receivers: [web, editor] }, :eager)
   expect machine.receivers.map(receiver => receiver.task.completed) == [0, 0]
   expect machine.receivers[0].inbox.wasted > 0 and machine.receivers[1].inbox.dropped > 0
@@ -139,7 +133,7 @@ test "the eager kernel charges whoever it interrupted, and nobody if it was idle
 }
 
 test "arrivals are counted even if the run ends while they're being sorted" {
-  web = ReceiverPlan { name: "web", capacity: 3, flows: steady(1) }
+  web = ReceiverPlan { name: "web", capacity: 3, flows: [steady(1)] }
   receiver = run(Scenario { ticks: 10, sort_cost: 4, receivers: [web] }, :lazy).receivers[0]
   expect (receiver.inbox.arrived, receiver.inbox.dropped, receiver.charged) == (10, 7, 10)
 }
@@ -195,11 +189,7 @@ fn totals(machine: Machine) -> List<model.Totals> {
 }
 
 test "both kernels agree with a model that goes one tick at a time" {
-  scenario = samples.scenario_with(
-    seed: each(0..2000),
-    has_senders: each(false, true),
-    has_drop_oldest: each(false, true),
-  )
+  scenario = samples.each_scenario(2000)
   policy = each(Policy.all)
   machine = run(scenario, policy)
   expect machine.now == scenario.ticks
@@ -211,11 +201,7 @@ test "both kernels agree with a model that goes one tick at a time" {
 }
 
 test "the clock stops only when something happens, so a run's time doesn't go by its ticks" {
-  scenario = samples.scenario_with(
-    seed: each(0..500),
-    has_senders: each(false, true),
-    has_drop_oldest: each(false, true),
-  )
+  scenario = samples.each_scenario(500)
   policy = each(Policy.all)
   events = model.event_times(scenario, policy)
   var kernel = Kernel(scenario, policy)
@@ -225,15 +211,16 @@ test "the clock stops only when something happens, so a run's time doesn't go by
 }
 
 test "if sorting is free, a flood at a lower priority changes nothing for the others" {
-  sample = samples.scenario_with(
-    seed: each(0..500),
-    has_senders: each(false, true),
-    has_drop_oldest: each(false, true),
-  )
+  sample = samples.each_scenario(500)
   quiet = Scenario { ..sample, sort_cost: 0 }
   var flooded = copy quiet
   place = each(0..=quiet.receivers.size)
-  flooded.receivers.insert(place, ReceiverPlan { name: "flooded", priority: -2, flows: steady(1) })
+  flooded.receivers.insert(place, ReceiverPlan {
+    name: "flooded",
+    priority: -2,
+    flows: [steady(1)],
+  })
+
   var others = totals(run(flooded, :lazy))
   others.remove(place)
   expect others == totals(run(quiet, :lazy))

@@ -111,19 +111,27 @@ test "an idle receiver that's listed first changes no other row of the wildfire"
   expect printed(with_spare, name, policy) == printed(usual, name, policy)
 }
 
+// Returns where README.md shows these lines, as an indented block.
+fn place_in_readme(lines: [Str]) -> Int {
+  block = lines.map(line => if line.is_empty() { "" } else { "    {line}" }).join("\n")
+  readme.find_bytes(block) else panic("README.md doesn't show this:\n{block}")
+}
+
+// Returns the headings of the SENDERS table, and its first receiver's two rows.
+fn first_senders_rows(report: Str) -> List<Str> {
+  at = report.find_bytes("SENDERS") else panic("the report has no such table")
+  copy report[at..].lines().first_items(3)
+}
+
 test "the wildfire example always gives the report that README.md shows" {
-  lines = report_of(parse.parse(wildfire.utf8_lossy()))
-    .lines()
-    .map(line => if line.is_empty() { "" } else { "    {line}" })
-  expect lines.size == 25 and readme.contains(lines.join("\n"))
+  report = report_of(parse.parse(wildfire.utf8_lossy()))
+  expect report.lines().size == 25 and place_in_readme(report.lines()) > 0
 }
 
 test "README.md shows the impatient editors' table with their helper, and then without it" {
   helped = impatient.utf8_lossy()
   places = [helped, helped.replace("  helper\n", "")].map(text => {
-    lines = report_of(parse.parse(text)).lines().last_items(3).map(line => "    {line}")
-    expect lines[0].starts_with("    SENDERS")
-    readme.find_bytes(lines.join("\n")) else panic("README.md doesn't have the table")
+    place_in_readme(first_senders_rows(report_of(parse.parse(text))))
   })
 
   expect places[0] < places[1]
@@ -138,9 +146,7 @@ test "README.md shows the impatient readers' rows, and then with drop oldest, an
   places = reports[..2].map(report => {
     figures = printed(report, "readers", :lazy)
     expect figures.has(("completed", 4_777)) and figures.has(("dropped", 17_304))
-    lines = report.lines().last_items(5).first_items(3).map(line => "    {line}")
-    expect lines[0].starts_with("    SENDERS")
-    readme.find_bytes(lines.join("\n")) else panic("README.md doesn't have the table")
+    place_in_readme(first_senders_rows(report))
   })
 
   expect places[0] < places[1]

@@ -1,6 +1,11 @@
-// Random scenarios with small numbers, so that ties, full queues and preemptions are common.
+// Scenarios and traffic that several modules' tests use. The random scenarios have small numbers,
+// so that ties, full queues and preemptions are common.
 import random { Rng }
-import ./scenario { Flow, ReceiverPlan, Scenario, Script, Step }
+import ./scenario { Flow, Positive, ReceiverPlan, Scenario, Script, Step, Ticks, max_number }
+
+pub fn steady(gap: Positive, from: Ticks = 0, until: Ticks = max_number) -> Flow {
+  Flow { from, until, min_gap: gap, max_gap: gap }
+}
 
 pub fn scenario(seed: Int) -> Scenario {
   var rng = random.new(seed), receivers = List<ReceiverPlan>()
@@ -33,6 +38,15 @@ pub fn scenario_with(seed: Int, has_senders: Bool, has_drop_oldest: Bool = false
   }
 
   sample
+}
+
+// Runs the test on each of this many scenarios, with and without senders and `drop oldest`.
+pub fn each_scenario(count: Size) -> Scenario {
+  scenario_with(
+    seed: each(0..count),
+    has_senders: each(false, true),
+    has_drop_oldest: each(false, true),
+  )
 }
 
 fn receiver(edit rng: Rng, name: Str) -> ReceiverPlan {
