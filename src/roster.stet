@@ -161,5 +161,11 @@ fn Roster.place_of(self, request: Int) -> Size {
   claim result <= @slots.size
   claim every at, slot in @slots { (at < result) == (slot.request < request) }
 
+  // Requests are numbered one after another, so counting back from the newest finds any that has
+  // had none swept from behind it. That's most of them, and a search of millions is slow.
+  newest = @slots.last() else return 0
+  guess = @slots.size - 1 - (newest.request - request)
+  if @slots.get(guess)?.request == request { return guess }
+
   @slots.partition_point(slot => slot.request < request)
 }
