@@ -50,7 +50,8 @@ In both kernels:
   preempted. An arrival in the tick that its processing would have started can still push it out.
 - A packet that misses its receiver's deadline is still delivered, and still acknowledged.
 - A helper starts as soon as there's a packet to process, even with no deadline to meet, and runs
-  ahead of its own task, unless that task is at a `receive`. The two share one priority and one turn.
+  ahead of its own task, unless that task is at a `receive`. The two share one priority and one
+  turn.
 - Interrupts don't shorten anybody's turn. A preempted receiver keeps its place and the rest of its
   turn. One that runs out of work goes behind its equals when it has more, with a whole turn.
 - Priorities are strict, so a receiver that always has work starves those below it.

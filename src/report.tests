@@ -4,6 +4,7 @@ import ./parse
 import ./samples
 import ./scenario { Policy, Scenario }
 
+const small: [u8] = embed "../examples/small.txt"
 const wildfire: [u8] = embed "../examples/wildfire.txt"
 const impatient: [u8] = embed "../examples/impatient.txt"
 const readme: [u8] = embed "../README.md"
@@ -121,6 +122,11 @@ fn place_in_readme(lines: [Str]) -> Int {
 fn first_senders_rows(report: Str) -> List<Str> {
   at = report.find_bytes("SENDERS") else panic("the report has no such table")
   copy report[at..].lines().first_items(3)
+}
+
+test "README.md shows the small example in full, and then the report that it gives" {
+  text = small.utf8_lossy()
+  expect place_in_readme(text.lines()) < place_in_readme(report_of(parse.parse(text)).lines())
 }
 
 test "the wildfire example always gives the report that README.md shows" {
