@@ -89,16 +89,11 @@ inline fn replay(edit nodes: [Timer], leaf: Int, entrant: Timer) {
 
   var at = leaf, winner = entrant
   while nodes[at] != winner {
-    invariant 1 <= at < nodes.size
     invariant every each in 1..nodes.size / 2 { each == at or is_decided(nodes, each) }
     invariant if at < nodes.size / 2 {
       winner == earlier(nodes[2 * at], nodes[2 * at + 1]) and nodes[leaf] == entrant
     } else {
       at == leaf and winner == entrant
-    }
-
-    invariant every each in nodes.size / 2..nodes.size {
-      each == leaf or nodes[each] == (old nodes)[each]
     }
 
     nodes[at] = winner

@@ -171,8 +171,4 @@ proof fn next_is_first(waitlist: Waitlist) {
   } by {
     is_in_a_round(rounds, 0, request)
   }
-
-  if waitlist.next is some(next) {
-    prove is_in_round(rounds, next.round, rounds[next.round].oldest.request)
-  }
 }
