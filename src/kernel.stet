@@ -136,7 +136,7 @@ inline fn Kernel.advance(edit self) -> Bool {
   claim @machine.policy == old @machine.policy and @end == old @end
   claim if old @machine.now <= @end { @machine.now <= @end and (result or @machine.now == @end) }
 
-  // The end of the run is an event too, and each of these is that if it has nothing due earlier.
+  // The end of the run is an event too. Each of the three gives that time if it has nothing due.
   next_alarm = @alarms.next_time
   next_timer = @sender_timers.next_time
   next_event = min(min(next_alarm, next_timer), @traffic.next_time())
@@ -242,8 +242,11 @@ inline fn Kernel.run_receiver(edit self, id: Size, limit: Positive) {
   }
 
   ticks = @machine.dispatch(id, work, stretch)
+
+  // Running this receiver changed nobody else's sleep, and its helper didn't change its own.
   prove every other: Size { other == id or @has_right_alarm(other) }
   prove if work is :help { @has_right_alarm(id) }
+
   @update_sender_timer(id)
 
   // A helper can run while its task sleeps, and that sleep already has its alarm.

@@ -2,8 +2,9 @@
 //
 // Speed is why there are two kinds. A senders' timer moves with nearly every packet, which is
 // cheapest in a tournament of all the receivers. A sleep is set once and rings once, which is
-// cheapest in a heap of just those who are asleep. As one tournament, sleeps took up to twice as
-// long, and as one heap whose entries can move, about a tenth longer.
+// cheapest in a heap of just those who are asleep. As one tournament, sleeps among many idle
+// receivers took twice as long. As one heap whose entries can move, all sleeps took about a tenth
+// longer.
 //
 // Both go by the same rules, as Traffic does. Ties go by the order of the receivers, what's due as
 // the run ends or later never happens, and `next_time` is the end of the run if nothing else is
